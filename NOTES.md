@@ -1,0 +1,20 @@
+# Notes
+
+## Open questions
+- **How does a wait begin, if a refused send changes nothing?** Read strictly, a refusal can't start
+  the stall clock. So the user says that a stream is waiting with a call of its own, `wait`, and a
+  stream that never does is never reported.
+- **May data be lost or repeated too?** SPEC.md only says that of credit. We take it that a stream's
+  opening, data and closing arrive in order and at most once. Data that's lost holds its credit
+  until the stream closes.
+
+## Rules that must always hold
+1. My buffer never holds more than the room I set aside, for one stream or for all of them together.
+2. If my sender obeys, nothing it sends is turned away, however credit is lost, repeated or
+   reordered, and even if I reuse a stream's identifier.
+3. Credit that I was given is never taken back. A window shrinks only as data is consumed.
+4. A refused send changes nothing.
+5. Credit never goes missing for good. The next announcement makes up for a lost one, and a closed
+   stream gives back all that it held.
+6. I'm told of a stall exactly when a stream has waited too long and still can't send, and told
+   which window is to blame.
