@@ -1,0 +1,55 @@
+// The receiver's account of one window. A stream's window and the shared one work alike.
+//
+// All of the room that isn't holding data is out on credit:
+//
+//     0               received              limit
+//     |----- ... ---------|--------------------|
+//             | buffered  |       credit       |
+//             |------------- room -------------|
+import ./amount { Amount, max_total }
+
+pub type Window {
+  // The size that the user asked for.
+  pub readonly size: Amount,
+
+  // The room that's set aside. After a shrink, it stays above the size until data is consumed.
+  pub readonly room: Amount,
+
+  pub readonly buffered: Amount,
+
+  // The running total of what has arrived.
+  pub readonly received: Amount,
+}
+  claim @buffered <= @room and @size <= @room
+
+pub fn Window.new(size: Amount) -> Window { Window { size, room: size, buffered: 0, received: 0 } }
+
+// How much more may arrive. No credit is granted that would take the total past max_total.
+pub fn Window.credit(self) -> Amount { min(@room - @buffered, max_total - @received) }
+
+// The running total of the credit that has been granted.
+pub fn Window.limit(self) -> Amount { @received + @credit() }
+
+pub fn Window.receive(edit self, cost: Amount) {
+  proved require cost <= @credit()
+  claim @limit() == (old self).limit()
+
+  @received += cost
+  @buffered += cost
+}
+
+// Freed room goes toward a pending shrink first, and only the rest is granted again.
+pub fn Window.consume(edit self, amount: Amount) {
+  proved require amount <= @buffered
+  claim @limit() >= (old self).limit()
+
+  @buffered -= amount
+  @room = max(@size, @room - amount)
+}
+
+pub fn Window.resize(edit self, size: Amount) {
+  claim @limit() >= (old self).limit()
+
+  @size = size
+  @room = max(@room, size)
+}
