@@ -2,6 +2,19 @@
 
 pub module
 
+must not panic
+
 import ./amount
+import ./messages
+import ./sender
 
 pub type Amount = amount.Amount
+
+pub type Sender<Id: Key + Copy + Owned> = sender.Sender<Id>
+pub type SenderError = sender.SenderError
+pub type Shortage = sender.Shortage
+
+pub type Serial = messages.Serial
+pub type Opening<Id: Owned> = messages.Opening<Id>
+pub type Credit<Id: Owned> = messages.Credit<Id>
+pub type StreamCredit<Id: Owned> = messages.StreamCredit<Id>

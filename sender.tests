@@ -1,0 +1,73 @@
+import ./messages { StreamCredit }
+
+fn credit_for(opening: Opening<Text>, limit: Amount) -> Credit<Text> {
+  :stream(StreamCredit { stream: opening.stream, serial: opening.serial, limit })
+}
+
+// Streams "a" and "b" may send 10 each, and 15 between them.
+fn sender_with_credit() -> Sender<Text> {
+  var sender = Sender<Text>.new()
+  for stream in ["a", "b"] { sender.accept(credit_for(sender.open(stream), 10)) }
+  sender.accept(:shared(15))
+  sender
+}
+
+test "a stream needs credit from both windows" {
+  var sender = Sender<Text>.new()
+  opening = sender.open("a")
+  expect sender.send("a", 1) fails :no_credit(:both)
+  sender.accept(credit_for(opening, 10))
+  expect sender.send("a", 1) fails :no_credit(:shared)
+  sender.accept(:shared(50))
+  expect sender.send("a", 11) fails :no_credit(:stream)
+  sender.send("a", 10)
+  expect sender.available("a") == 0
+}
+
+test "streams draw on the same shared credit" {
+  var sender = sender_with_credit()
+  sender.send("a", 9)
+  expect sender.available("a") == 1 and sender.available("b") == 6
+}
+
+test "a refused send changes nothing" {
+  var sender = sender_with_credit()
+  sender.send("a", 9)
+  before = copy sender
+  expect sender.send(each("a", "b", "c"), each(7, 11, max_total)) fails _
+  expect sender == before
+}
+
+test "the highest limit counts, in any order and however often it comes" (limits: List<u8>) {
+  var sender = Sender<Text>.new()
+  opening = sender.open("a")
+  for limit in limits + limits.reversed() {
+    sender.accept(:shared(limit))
+    sender.accept(credit_for(opening, limit))
+  }
+
+  expect sender.available("a") == Int(limits.max() else 0)
+}
+
+test "a stream that isn't open can't send, and its credit is ignored" {
+  var sender = sender_with_credit()
+  sender.accept(credit_for(Opening { stream: "c", serial: 2 }, 10))
+  expect sender.available("c") is none
+  expect sender.send("c", 0) fails :not_open
+}
+
+test "a stream can't be opened twice" {
+  var sender = sender_with_credit()
+  expect sender.open("a") fails :already_open
+  expect sender.available("a") == 10
+}
+
+test "totals and serials are refused rather than wrapped" {
+  var sender = Sender<Text>.new()
+  sender.accept(credit_for(sender.open("a"), max_total))
+  sender.accept(:shared(max_total))
+  sender.send("a", max_total)
+  expect sender.send("a", 1) fails :exhausted
+  sender.next_serial = max_total
+  expect sender.open("b") fails :exhausted
+}
