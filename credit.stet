@@ -6,13 +6,19 @@ must not panic
 
 import ./amount
 import ./messages
+import ./receiver
 import ./sender
+import ./window
 
 pub type Amount = amount.Amount
 
 pub type Sender<Id: Key + Copy + Owned> = sender.Sender<Id>
 pub type SenderError = sender.SenderError
 pub type Shortage = sender.Shortage
+
+pub type Receiver<Id: Key + Copy + Owned> = receiver.Receiver<Id>
+pub type ReceiverError = receiver.ReceiverError
+pub type Window = window.Window
 
 pub type Serial = messages.Serial
 pub type Opening<Id: Owned> = messages.Opening<Id>

@@ -22,7 +22,9 @@ pub type Window {
 }
   claim @buffered <= @room and @size <= @room
 
-pub fn Window.new(size: Amount) -> Window { Window { size, room: size, buffered: 0, received: 0 } }
+internal fn Window.new(size: Amount) -> Window {
+  Window { size, room: size, buffered: 0, received: 0 }
+}
 
 // How much more may arrive. No credit is granted that would take the total past max_total.
 pub fn Window.credit(self) -> Amount { min(@room - @buffered, max_total - @received) }
@@ -30,7 +32,7 @@ pub fn Window.credit(self) -> Amount { min(@room - @buffered, max_total - @recei
 // The running total of the credit that has been granted.
 pub fn Window.limit(self) -> Amount { @received + @credit() }
 
-pub fn Window.receive(edit self, cost: Amount) {
+internal fn Window.receive(edit self, cost: Amount) {
   proved require cost <= @credit()
   claim @limit() == (old self).limit()
 
@@ -39,7 +41,7 @@ pub fn Window.receive(edit self, cost: Amount) {
 }
 
 // Freed room goes toward a pending shrink first, and only the rest is granted again.
-pub fn Window.consume(edit self, amount: Amount) {
+internal fn Window.consume(edit self, amount: Amount) {
   proved require amount <= @buffered
   claim @limit() >= (old self).limit()
 
@@ -47,7 +49,7 @@ pub fn Window.consume(edit self, amount: Amount) {
   @room = max(@size, @room - amount)
 }
 
-pub fn Window.resize(edit self, size: Amount) {
+internal fn Window.resize(edit self, size: Amount) {
   claim @limit() >= (old self).limit()
 
   @size = size
