@@ -1,6 +1,6 @@
 // The receiving side, which sets room aside and grants credit for it.
 import ./amount { Amount }
-import ./messages { Opening, Serial }
+import ./messages { Credit, Opening, Serial, StreamCredit }
 import ./window { Window }
 
 pub type ReceiverError =
@@ -29,15 +29,30 @@ internal data Stream { serial: Serial, window: Window }
 pub type Receiver<Id: Key + Copy + Owned> {
   pub readonly shared: Window,
   internal readonly streams: Map<Id, Stream>,
+
+  // The streams to announce next, so that finding them doesn't take a look at every stream.
+  due: Set<Id>,
+  repeat_every: Duration,
+
+  // When `announcements` next has to be called, even if nothing else happens.
+  pub readonly next_repeat: MonotonicTime,
 }
+  claim every id, state in @streams { not state.window.is_due() or @due.has(id) }
   claim @shared.buffered == @streams.values().sum(state => state.window.buffered)
 
 // The shared size bounds what all of the streams buffer together. Their own sizes may add up to
 // more.
-pub fn Receiver.new(shared_size: Amount) -> Receiver<Id> {
+// A lost announcement holds the sender up for about `repeat_every`.
+pub fn Receiver.new(shared_size: Amount, repeat_every: Duration) -> Receiver<Id> {
   claim result.shared.room == shared_size
 
-  Receiver { shared: Window(shared_size), streams: Map() }
+  Receiver {
+    shared: Window(shared_size),
+    streams: Map(),
+    due: Set(),
+    repeat_every,
+    next_repeat: MonotonicTime.distant_past(),
+  }
 }
 
 // A stream's window as it is now, or none if the receiver has no such stream.
@@ -50,6 +65,7 @@ pub fn Receiver.open(edit self, opening: Opening<Id>, size: Amount) fails Receiv
 
   if @streams.has(opening.stream) { fail :already_open }
   @streams[opening.stream] = Stream { serial: opening.serial, window: Window(size) }
+  @due.add(opening.stream)
 }
 
 // Counts data that has arrived. Buffer it only if this succeeds.
@@ -66,6 +82,7 @@ pub fn Receiver.receive(edit self, stream: Id, cost: Amount) fails ReceiverError
   if cost > @shared.credit() { fail :shared_overrun }
   state.window.receive(cost)
   @shared.receive(cost)
+  if state.window.is_due() { @due.add(stream) }
 }
 
 // Counts data that has left the buffer, whether it was used or thrown away.
@@ -78,6 +95,7 @@ pub fn Receiver.consume(edit self, stream: Id, amount: Amount) fails ReceiverErr
   if amount > state.window.buffered { fail :not_buffered }
   state.window.consume(amount)
   @shared.consume(amount)
+  if state.window.is_due() { @due.add(stream) }
 }
 
 // A window grows at once, but shrinks only as data is consumed. A size of 0 pauses the stream once
@@ -88,8 +106,80 @@ pub fn Receiver.resize(edit self, stream: Id, size: Amount) fails ReceiverError 
 
   edit state = @streams.get(stream) else fail :not_open
   state.window.resize(size)
+  @due.add(stream)
 }
 
 pub fn Receiver.resize_shared(edit self, size: Amount) { @shared.resize(size) }
+
+// Returns the credit to carry to the sender now, which is often none. Call it after each change or
+// batch of changes, and at `next_repeat`. Nothing is acknowledged, so every window is announced
+// again at each repeat.
+pub fn Receiver.announcements(edit self, now: MonotonicTime) -> List<Credit<Id>> {
+  spec is_repeat = now >= old @next_repeat
+
+  claim every credit in result { @is_current(credit) }
+  claim if is_repeat or (old @shared).is_due() { result.has(:shared(@shared.limit())) }
+  claim every id, before in old @streams {
+    if is_repeat or before.window.is_due() { result.has(before.credit(id)) }
+  }
+
+  claim @next_repeat == if is_repeat { now + @repeat_every } else { old @next_repeat }
+
+  // Announcing changes nobody's credit.
+  claim @shared.same_counts(old @shared) and same_counts(@streams, old @streams)
+
+  repeats = now >= @next_repeat
+  if repeats { @next_repeat = now + @repeat_every }
+
+  var credits = List<Credit<Id>>()
+  if repeats or @shared.is_due() { credits.push(:shared(@shared.announce())) }
+
+  due = replace(edit @due, Set())
+  streams = if repeats { @streams.keys() } else { due.into_list() }
+  spec first = credits
+  for at, stream in streams {
+    invariant same_counts(@streams, old @streams)
+    invariant @shared.buffered == @streams.values().sum(state => state.window.buffered)
+    invariant every id, state in @streams { not state.window.is_due() or streams[at..].has(id) }
+    invariant every credit in credits { @is_current(credit) }
+    invariant every credit in first { credits.has(credit) }
+    invariant every id, before in old @streams {
+      not streams[..at].has(id) or credits.has(before.credit(id))
+    }
+
+    if edit @streams.get(stream) is some(state) {
+      limit = state.window.announce()
+      credits.push(:stream(StreamCredit { stream, serial: state.serial, limit }))
+    }
+  }
+
+  credits
+}
+
+// The claims above are written in terms of these definitions.
+
+spec fn Stream.credit<Id: Key + Copy + Owned>(self, stream: Id) -> Credit<Id> {
+  :stream(StreamCredit { stream, serial: @serial, limit: @window.limit() })
+}
+
+internal spec fn same_counts<Id: Key + Copy + Owned>(
+  a: Map<Id, Stream>,
+  b: Map<Id, Stream>,
+) -> Bool {
+  (every id, _ in b { a.has(id) }) and every id, state in a {
+    b.get(id) is some(other)
+      and state.serial == other.serial
+      and state.window.same_counts(other.window)
+  }
+}
+
+internal spec fn Receiver.is_current(self, credit: Credit<Id>) -> Bool {
+  match credit {
+    :shared(limit) => limit == @shared.limit()
+    :stream(granted) => @streams.get(granted.stream) is some(state)
+      and granted.serial == state.serial
+      and granted.limit == state.window.limit()
+  }
+}
 
 internal spec fn Receiver.buffered(self, stream: Id) -> Int { @window(stream)?.buffered else 0 }

@@ -1,6 +1,6 @@
 // Streams "a" and "b" have windows of 10 each, and share one of 15.
 fn receiver_with_streams() -> Receiver<Text> {
-  var receiver = Receiver<Text>.new(15)
+  var receiver = Receiver<Text>.new(15, 1s)
   for serial, stream in ["a", "b"] { receiver.open(Opening { stream, serial }, 10) }
   receiver
 }
@@ -38,4 +38,60 @@ test "credit that was granted before a shrink is honored" {
   receiver.receive("b", 5)
   receiver.consume("a", 10)
   expect receiver.window("a")?.room == 2 and receiver.shared.room == 5
+}
+
+// What's announced, with each window's name and limit.
+fn announced(edit receiver: Receiver<Text>, now: MonotonicTime) -> Text {
+  receiver.announcements(now)
+    .map(credit => match credit {
+      :shared(limit) => "shared={limit}"
+      :stream(granted) => "{granted.stream}={granted.limit}"
+    })
+    .join(" ")
+}
+
+test "new and resized windows are announced at once" {
+  now = Clock.monotonic()
+  var receiver = receiver_with_streams()
+  expect announced(edit receiver, now) == "shared=15 a=10 b=10"
+  expect announced(edit receiver, now) == ""
+  receiver.open(Opening { stream: "c", serial: 2 }, 4)
+  receiver.resize("a", 11)
+  receiver.resize_shared(16)
+  expect announced(edit receiver, now) == "shared=16 c=4 a=11"
+}
+
+test "freed room is announced once it would double the sender's credit" {
+  now = Clock.monotonic()
+  var receiver = receiver_with_streams()
+  _ = receiver.announcements(now)
+  receiver.receive("a", 4)
+  receiver.consume("a", 4)
+  expect announced(edit receiver, now) == ""
+  receiver.receive("a", 2)
+  expect announced(edit receiver, now) == "a=14"
+  receiver.consume("a", 2)
+  receiver.receive("b", 3)
+  expect announced(edit receiver, now) == "shared=21"
+}
+
+test "a stuck stream that holds most of the shared window doesn't delay the others' credit" {
+  now = Clock.monotonic()
+  var receiver = receiver_with_streams()
+  _ = receiver.announcements(now)
+  receiver.receive("a", 10)
+  receiver.receive("b", 5)
+  receiver.consume("b", 1)
+  expect announced(edit receiver, now) == "shared=16"
+}
+
+test "every window is repeated on time, with its latest limit" {
+  start = Clock.monotonic()
+  var receiver = receiver_with_streams()
+  _ = receiver.announcements(start)
+  receiver.receive("a", 1)
+  receiver.consume("a", 1)
+  expect announced(edit receiver, start + 999ms) == ""
+  expect announced(edit receiver, start + 1s) == "shared=16 a=11 b=10"
+  expect receiver.next_repeat == start + 2s
 }

@@ -19,11 +19,14 @@ pub type Window {
 
   // The running total of what has arrived.
   pub readonly received: Amount,
+
+  // The limit that the sender was last told, or none if the window is new or was resized since.
+  internal readonly announced: Amount?,
 }
   claim @buffered <= @room and @size <= @room
 
 internal fn Window.new(size: Amount) -> Window {
-  Window { size, room: size, buffered: 0, received: 0 }
+  Window { size, room: size, buffered: 0, received: 0, announced: none }
 }
 
 // How much more may arrive. No credit is granted that would take the total past max_total.
@@ -54,4 +57,33 @@ internal fn Window.resize(edit self, size: Amount) {
 
   @size = size
   @room = max(@room, size)
+  @announced = none
+}
+
+// New credit is worth a message once it would at least double what the sender has left. Waiting
+// for a fixed part of the size instead would starve every stream while a stuck one fills the rest
+// of the shared window.
+internal fn Window.is_due(self) -> Bool {
+  // A sender that has spent all that it was told of is never left waiting while there's room.
+  claim if @announced == @received and @credit() > 0 { result }
+
+  announced = @announced else return true
+  unannounced = @limit() - announced
+  unannounced > 0 and unannounced >= announced - @received
+}
+
+// Returns the limit, which the caller has to pass on.
+internal fn Window.announce(edit self) -> Amount {
+  claim not @is_due()
+
+  @announced = @limit()
+  @limit()
+}
+
+// Whether two windows differ in nothing but what was announced.
+internal spec fn Window.same_counts(self, other: Window) -> Bool {
+  @size == other.size
+    and @room == other.room
+    and @buffered == other.buffered
+    and @received == other.received
 }
