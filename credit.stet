@@ -22,5 +22,6 @@ pub type Window = window.Window
 
 pub type Serial = messages.Serial
 pub type Opening<Id: Owned> = messages.Opening<Id>
+pub type Closing<Id: Owned> = messages.Closing<Id>
 pub type Credit<Id: Owned> = messages.Credit<Id>
 pub type StreamCredit<Id: Owned> = messages.StreamCredit<Id>

@@ -13,3 +13,7 @@ pub data Opening<Id: Owned> { stream: Id, serial: Serial }
 pub type Credit<Id: Owned> = shared(Amount) | stream(StreamCredit<Id>)
 
 pub data StreamCredit<Id: Owned> { stream: Id, serial: Serial, limit: Amount }
+
+// From the sender, after a stream's data. The total counts all that was sent, so that the receiver
+// can free the shared credit of any data that never arrived.
+pub data Closing<Id: Owned> { stream: Id, serial: Serial, total: Amount }

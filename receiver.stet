@@ -1,6 +1,6 @@
 // The receiving side, which sets room aside and grants credit for it.
 import ./amount { Amount }
-import ./messages { Credit, Opening, Serial, StreamCredit }
+import ./messages { Closing, Credit, Opening, Serial, StreamCredit }
 import ./window { Window }
 
 pub type ReceiverError =
@@ -9,6 +9,8 @@ pub type ReceiverError =
   // The sender went past its credit, so it's broken or hostile.
   | stream_overrun
   | shared_overrun
+  // A closing gave a total below what has already arrived.
+  | total_too_low
   // More was consumed than the stream has buffered.
   | not_buffered
 
@@ -19,12 +21,18 @@ ReceiverError is Shown {
       :already_open => "the stream is already open"
       :stream_overrun => "the sender went past the stream's credit"
       :shared_overrun => "the sender went past the shared credit"
+      :total_too_low => "the stream's total is less than what has arrived"
       :not_buffered => "the stream doesn't have that much buffered"
     }
   }
 }
 
-internal data Stream { serial: Serial, window: Window }
+// A closed stream is kept until its buffered data has been consumed.
+internal data Stream { serial: Serial, window: Window, is_open: Bool = true }
+
+fn Stream.is_due(self) -> Bool { @is_open and @window.is_due() }
+
+fn Stream.is_finished(self) -> Bool { not @is_open and @window.buffered == 0 }
 
 pub type Receiver<Id: Key + Copy + Owned> {
   pub readonly shared: Window,
@@ -37,7 +45,8 @@ pub type Receiver<Id: Key + Copy + Owned> {
   // When `announcements` next has to be called, even if nothing else happens.
   pub readonly next_repeat: MonotonicTime,
 }
-  claim every id, state in @streams { not state.window.is_due() or @due.has(id) }
+  claim every _, state in @streams { not state.is_finished() }
+  claim every id, state in @streams { not state.is_due() or @due.has(id) }
   claim @shared.buffered == @streams.values().sum(state => state.window.buffered)
 
 // The shared size bounds what all of the streams buffer together. Their own sizes may add up to
@@ -55,34 +64,65 @@ pub fn Receiver.new(shared_size: Amount, repeat_every: Duration) -> Receiver<Id>
   }
 }
 
-// A stream's window as it is now, or none if the receiver has no such stream.
+// A stream's window as it is now, or none if the stream isn't open and has nothing buffered.
 pub fn Receiver.window(self, stream: Id) -> Window? { @streams.get(stream)?.window }
 
-// Gives a window to a stream that the sender has opened.
+pub fn Receiver.is_open(self, stream: Id) -> Bool {
+  @streams.get(stream) is some(state) and state.is_open
+}
+
+// Gives a window to a stream that the sender has opened. If an earlier stream with this identifier
+// still has data buffered, that counts against the new window.
 pub fn Receiver.open(edit self, opening: Opening<Id>, size: Amount) fails ReceiverError {
-  claim fails == (old @streams).has(opening.stream)
+  claim fails == (old self).is_open(opening.stream)
   claim if fails { identical(self, old self) }
 
-  if @streams.has(opening.stream) { fail :already_open }
-  @streams[opening.stream] = Stream { serial: opening.serial, window: Window(size) }
+  if @is_open(opening.stream) { fail :already_open }
+  left_over = @window(opening.stream)?.buffered else 0
+  @streams[opening.stream] = Stream { serial: opening.serial, window: Window(size, left_over) }
   @due.add(opening.stream)
+}
+
+// Closes a stream. What it has buffered can still be consumed, and what was sent but never arrived
+// is written off, so none of the shared window is lost.
+pub fn Receiver.close(edit self, closing: Closing<Id>) fails ReceiverError {
+  claim if fails { identical(self, old self) }
+  claim if succeeds { not @is_open(closing.stream) }
+  claim @buffered(closing.stream) == (old self).buffered(closing.stream)
+
+  edit state = @streams.get(closing.stream) else fail :not_open
+  if not state.is_open or state.serial != closing.serial { fail :not_open }
+  lost = Amount.of(closing.total - state.window.received) else fail :total_too_low
+  check_credit(lost, state.window, @shared)
+
+  @shared.receive(lost)
+  @shared.consume(lost)
+  state.window.close()
+  state.is_open = false
+  if state.is_finished() { @streams.swap_remove(closing.stream) }
 }
 
 // Counts data that has arrived. Buffer it only if this succeeds.
 pub fn Receiver.receive(edit self, stream: Id, cost: Amount) fails ReceiverError {
   claim succeeds
     == ((old self).window(stream) is some(before)
+      and (old self).is_open(stream)
       and cost <= before.credit()
       and cost <= (old @shared).credit())
   claim if fails { identical(self, old self) }
   claim if succeeds { @buffered(stream) == (old self).buffered(stream) + cost }
 
   edit state = @streams.get(stream) else fail :not_open
-  if cost > state.window.credit() { fail :stream_overrun }
-  if cost > @shared.credit() { fail :shared_overrun }
+  if not state.is_open { fail :not_open }
+  check_credit(cost, state.window, @shared)
   state.window.receive(cost)
   @shared.receive(cost)
-  if state.window.is_due() { @due.add(stream) }
+  if state.is_due() { @due.add(stream) }
+}
+
+fn check_credit(cost: Amount, stream: Window, shared: Window) fails ReceiverError {
+  if cost > stream.credit() { fail :stream_overrun }
+  if cost > shared.credit() { fail :shared_overrun }
 }
 
 // Counts data that has left the buffer, whether it was used or thrown away.
@@ -95,16 +135,18 @@ pub fn Receiver.consume(edit self, stream: Id, amount: Amount) fails ReceiverErr
   if amount > state.window.buffered { fail :not_buffered }
   state.window.consume(amount)
   @shared.consume(amount)
-  if state.window.is_due() { @due.add(stream) }
+  if state.is_due() { @due.add(stream) }
+  if state.is_finished() { @streams.swap_remove(stream) }
 }
 
 // A window grows at once, but shrinks only as data is consumed. A size of 0 pauses the stream once
 // its credit is spent.
 pub fn Receiver.resize(edit self, stream: Id, size: Amount) fails ReceiverError {
-  claim succeeds == (old @streams).has(stream)
+  claim succeeds == (old self).is_open(stream)
   claim if fails { identical(self, old self) }
 
   edit state = @streams.get(stream) else fail :not_open
+  if not state.is_open { fail :not_open }
   state.window.resize(size)
   @due.add(stream)
 }
@@ -120,7 +162,7 @@ pub fn Receiver.announcements(edit self, now: MonotonicTime) -> List<Credit<Id>>
   claim every credit in result { @is_current(credit) }
   claim if is_repeat or (old @shared).is_due() { result.has(:shared(@shared.limit())) }
   claim every id, before in old @streams {
-    if is_repeat or before.window.is_due() { result.has(before.credit(id)) }
+    if (is_repeat and before.is_open) or before.is_due() { result.has(before.credit(id)) }
   }
 
   claim @next_repeat == if is_repeat { now + @repeat_every } else { old @next_repeat }
@@ -140,14 +182,14 @@ pub fn Receiver.announcements(edit self, now: MonotonicTime) -> List<Credit<Id>>
   for at, stream in streams {
     invariant same_counts(@streams, old @streams)
     invariant @shared.buffered == @streams.values().sum(state => state.window.buffered)
-    invariant every id, state in @streams { not state.window.is_due() or streams[at..].has(id) }
+    invariant every id, state in @streams { not state.is_due() or streams[at..].has(id) }
     invariant every credit in credits { @is_current(credit) }
     invariant every credit in first { credits.has(credit) }
     invariant every id, before in old @streams {
-      not streams[..at].has(id) or credits.has(before.credit(id))
+      if before.is_open and streams[..at].has(id) { credits.has(before.credit(id)) }
     }
 
-    if edit @streams.get(stream) is some(state) {
+    if edit @streams.get(stream) is some(state) and state.is_open {
       limit = state.window.announce()
       credits.push(:stream(StreamCredit { stream, serial: state.serial, limit }))
     }
@@ -169,6 +211,7 @@ internal spec fn same_counts<Id: Key + Copy + Owned>(
   (every id, _ in b { a.has(id) }) and every id, state in a {
     b.get(id) is some(other)
       and state.serial == other.serial
+      and state.is_open == other.is_open
       and state.window.same_counts(other.window)
   }
 }
@@ -177,6 +220,7 @@ internal spec fn Receiver.is_current(self, credit: Credit<Id>) -> Bool {
   match credit {
     :shared(limit) => limit == @shared.limit()
     :stream(granted) => @streams.get(granted.stream) is some(state)
+      and state.is_open
       and granted.serial == state.serial
       and granted.limit == state.window.limit()
   }

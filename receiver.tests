@@ -95,3 +95,53 @@ test "every window is repeated on time, with its latest limit" {
   expect announced(edit receiver, start + 1s) == "shared=16 a=11 b=10"
   expect receiver.next_repeat == start + 2s
 }
+
+test "a closed stream gets no more credit, and is forgotten once it's drained" {
+  var receiver = receiver_with_streams()
+  receiver.receive("a", 6)
+  receiver.close(Closing { stream: "a", serial: 0, total: 6 })
+  expect receiver.window("a")?.room == 6 and not receiver.is_open("a")
+  expect receiver.receive("a", 0) fails :not_open
+  expect receiver.resize("a", 20) fails :not_open
+  receiver.consume("a", 4)
+  expect announced(edit receiver, Clock.monotonic()) == "shared=19 b=10"
+  receiver.consume("a", 2)
+  expect receiver.window("a") is none and receiver.shared.credit() == 15
+}
+
+test "closing frees the shared credit of data that never arrived" {
+  var receiver = receiver_with_streams()
+  receiver.close(Closing { stream: "a", serial: 0, total: 9 })
+  expect receiver.window("a") is none and receiver.shared.limit() == 24
+}
+
+test "a closing that can't be true changes nothing" {
+  var receiver = receiver_with_streams()
+  receiver.receive("a", 6)
+  before = copy receiver
+  expect receiver.close(Closing { stream: "a", serial: 0, total: 5 }) fails :total_too_low
+  expect receiver.close(Closing { stream: "a", serial: 0, total: 11 }) fails :stream_overrun
+  expect receiver.close(Closing { stream: "b", serial: 1, total: 10 }) fails :shared_overrun
+  expect receiver.close(Closing { stream: "a", serial: 1, total: 6 }) fails :not_open
+  expect receiver.close(Closing { stream: "c", serial: 2, total: 0 }) fails :not_open
+  expect receiver == before
+}
+
+test "a repeated closing doesn't free lost data twice" {
+  var receiver = receiver_with_streams()
+  closing = Closing<Text> { stream: "a", serial: 0, total: 5 }
+  receiver.receive("a", each(0, 2))
+  receiver.close(closing)
+  expect receiver.close(closing) fails :not_open
+  expect receiver.shared.received == 5
+}
+
+test "data that a closed stream left counts against the next one with its identifier" {
+  var receiver = receiver_with_streams()
+  receiver.receive("a", 6)
+  receiver.close(Closing { stream: "a", serial: 0, total: 6 })
+  receiver.open(Opening { stream: "a", serial: 2 }, 4)
+  expect receiver.window("a")?.room == 6 and receiver.window("a")?.limit() == 0
+  receiver.consume("a", 5)
+  expect receiver.window("a")?.room == 4 and receiver.window("a")?.limit() == 3
+}

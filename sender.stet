@@ -1,6 +1,6 @@
 // The sending side, which spends credit and never sends without it.
 import ./amount { Amount, max_total }
-import ./messages { Credit, Opening, Serial }
+import ./messages { Closing, Credit, Opening, Serial }
 
 // Which window has too little credit for a send.
 pub type Shortage = stream | shared | both
@@ -54,6 +54,16 @@ pub fn Sender.open(edit self, stream: Id) -> Opening<Id> fails SenderError {
   @next_serial = serial.checked_add(1) else fail :exhausted
   @streams[stream] = Stream { serial }
   Opening { stream, serial }
+}
+
+// Closes a stream and gives up its unspent credit. Returns the message that has to reach the
+// receiver after the stream's data. The identifier can be opened again at once.
+pub fn Sender.close(edit self, stream: Id) -> Closing<Id> fails SenderError {
+  claim succeeds == (old @streams).has(stream)
+  claim if succeeds { @available(stream) is none } else { identical(self, old self) }
+
+  state = @streams.swap_remove(stream) else fail :not_open
+  Closing { stream, serial: state.serial, total: state.allowance.sent }
 }
 
 // Takes in credit from the receiver. Credit that's out of date, or is for a stream that has closed,

@@ -71,3 +71,23 @@ test "totals and serials are refused rather than wrapped" {
   sender.next_serial = max_total
   expect sender.open("b") fails :exhausted
 }
+
+test "a closing gives the stream's total, and the shared credit stays spent" {
+  var sender = sender_with_credit()
+  sender.send("b", 7)
+  expect sender.close("b") == Closing { stream: "b", serial: 1, total: 7 }
+  expect sender.close("b") fails :not_open
+  expect sender.available("a") == 8
+}
+
+test "late credit for a closed stream can't be spent by the next one with its identifier" {
+  var sender = Sender<Text>.new()
+  sender.accept(:shared(100))
+  first = sender.open("a")
+  _ = sender.close("a")
+  second = sender.open("a")
+  sender.accept(credit_for(first, 100))
+  expect sender.available("a") == 0
+  sender.accept(credit_for(second, 5))
+  expect sender.available("a") == 5
+}

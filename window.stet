@@ -25,8 +25,9 @@ pub type Window {
 }
   claim @buffered <= @room and @size <= @room
 
-internal fn Window.new(size: Amount) -> Window {
-  Window { size, room: size, buffered: 0, received: 0, announced: none }
+// A stream's window starts with data in it if the last stream with that identifier left some.
+internal fn Window.new(size: Amount, buffered: Amount = 0) -> Window {
+  Window { size, room: max(size, buffered), buffered, received: 0, announced: none }
 }
 
 // How much more may arrive. No credit is granted that would take the total past max_total.
@@ -58,6 +59,12 @@ internal fn Window.resize(edit self, size: Amount) {
   @size = size
   @room = max(@room, size)
   @announced = none
+}
+
+// The sender has given up its credit, so only the buffered data still needs room.
+internal fn Window.close(edit self) {
+  @size = 0
+  @room = @buffered
 }
 
 // New credit is worth a message once it would at least double what the sender has left. Waiting
