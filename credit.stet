@@ -15,6 +15,7 @@ pub type Amount = amount.Amount
 pub type Sender<Id: Key + Copy + Owned> = sender.Sender<Id>
 pub type SenderError = sender.SenderError
 pub type Shortage = sender.Shortage
+pub type Stall<Id: Owned> = sender.Stall<Id>
 
 pub type Receiver<Id: Key + Copy + Owned> = receiver.Receiver<Id>
 pub type ReceiverError = receiver.ReceiverError

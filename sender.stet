@@ -5,6 +5,9 @@ import ./messages { Closing, Credit, Opening, Serial }
 // Which window has too little credit for a send.
 pub type Shortage = stream | shared | both
 
+// A stream that has waited too long to send `cost`, and the window that's holding it up now.
+pub data Stall<Id: Owned> { stream: Id, window: Shortage, cost: Amount, waited: Duration }
+
 pub type SenderError =
   | not_open
   | already_open
@@ -30,24 +33,28 @@ internal data Allowance { limit: Amount = 0, sent: Amount = 0 } where sent <= li
 
 internal fn Allowance.credit(self) -> Amount { @limit - @sent }
 
-internal data Stream { serial: Serial, allowance: Allowance = Allowance {} }
+internal data Wait { cost: Amount, since: MonotonicTime }
+
+internal data Stream { serial: Serial, allowance: Allowance = Allowance {}, wait: Wait? = none }
 
 pub type Sender<Id: Key + Copy + Owned> {
   internal readonly shared: Allowance,
   internal readonly streams: Map<Id, Stream>,
   internal readonly next_serial: Serial,
+  stall_after: Duration,
 }
 
-// A new sender has no credit until it hears from the receiver.
-pub fn Sender.new() -> Sender<Id> {
-  Sender { shared: Allowance {}, streams: Map(), next_serial: 0 }
+// A new sender has no credit until it hears from the receiver. Make `stall_after` a few times
+// the receiver's `repeat_every`, or one lost announcement will look like a stall.
+pub fn Sender.new(stall_after: Duration) -> Sender<Id> {
+  Sender { shared: Allowance {}, streams: Map(), next_serial: 0, stall_after }
 }
 
 // Opens a stream, and returns the message that has to reach the receiver ahead of its data.
 pub fn Sender.open(edit self, stream: Id) -> Opening<Id> fails SenderError {
   claim fails == ((old @streams).has(stream) or old @next_serial == max_total)
   claim if fails { identical(self, old self) }
-  claim if succeeds { @available(stream) == 0 }
+  claim if succeeds { @available(stream) == 0 and @wait_of(stream) is none }
 
   if @streams.has(stream) { fail :already_open }
   serial = @next_serial
@@ -75,6 +82,9 @@ pub fn Sender.accept(edit self, credit: Credit<Id>) {
     @streams.get(id) is some(after) and after.allowance.credit() >= before.allowance.credit()
   }
 
+  // Only sending ends a wait, since another stream may get to the credit first.
+  claim every id: Id { @wait_of(id) == (old self).wait_of(id) }
+
   match credit {
     :shared(limit) => @shared.limit = max(@shared.limit, limit)
     :stream(granted) => if edit @streams.get(granted.stream) is some(state) {
@@ -92,7 +102,7 @@ pub fn Sender.available(self, stream: Id) -> Amount? {
 }
 
 // Spends credit for data that the caller then sends. It's all or nothing, so to send a part, ask
-// `available` first.
+// `available` first. A refusal changes nothing, so follow it with `wait` to have a stall reported.
 pub fn Sender.send(edit self, stream: Id, cost: Amount) fails SenderError {
   claim succeeds == ((old self).available(stream) is some(most) and cost <= most)
   claim if fails { identical(self, old self) }
@@ -100,11 +110,66 @@ pub fn Sender.send(edit self, stream: Id, cost: Amount) fails SenderError {
     @available(stream) == ((old self).available(stream) else 0) - cost
   }
 
+  claim every id: Id {
+    @wait_of(id)
+      == if succeeds and id == stream and cost > 0 { none } else { (old self).wait_of(id) }
+  }
+
   edit state = @streams.get(stream) else fail :not_open
   if cost > max_total - @shared.sent { fail :exhausted }
   if shortage(cost, state.allowance, @shared) is some(window) { fail :no_credit(window) }
   state.allowance.sent += cost
   @shared.sent += cost
+  if cost > 0 { state.wait = none }
+}
+
+// Says that a stream is waiting to send `cost`. The wait lasts until the stream sends anything,
+// stops waiting or closes. Calling this again changes the cost, but doesn't restart the clock.
+pub fn Sender.wait(edit self, stream: Id, cost: Amount, now: MonotonicTime) fails SenderError {
+  claim succeeds == (old @streams).has(stream)
+  claim if succeeds {
+    @wait_of(stream) == Wait { cost, since: (old self).wait_of(stream)?.since else now }
+  }
+
+  edit state = @streams.get(stream) else fail :not_open
+  state.wait = Wait { cost, since: state.wait?.since else now }
+}
+
+// Says that a stream no longer has anything to send.
+pub fn Sender.stop_waiting(edit self, stream: Id) fails SenderError {
+  claim succeeds == (old @streams).has(stream)
+  claim @wait_of(stream) is none
+
+  edit state = @streams.get(stream) else fail :not_open
+  state.wait = none
+}
+
+// The streams that have waited for `stall_after` or longer and still can't send, in no particular
+// order. It looks at every open stream, so call it on a timer.
+pub fn Sender.stalls(self, now: MonotonicTime) -> List<Stall<Id>> {
+  claim every stall in result {
+    @is_stalled(stall.stream, now)
+      and @streams.get(stall.stream) is some(state)
+      and state.wait is some(wait)
+      and stall.cost == wait.cost
+      and stall.waited == now - wait.since
+      and (stall.window is :stream | :both) == (stall.cost > state.allowance.credit())
+      and (stall.window is :shared | :both) == (stall.cost > @shared.credit())
+  }
+
+  claim every id, _ in @streams {
+    if @is_stalled(id, now) {
+      any stall in result { stall.stream == id }
+    }
+  }
+
+  @streams.filter_map((stream, state) => {
+    wait = try state.wait
+    waited = now - wait.since
+    if waited < @stall_after { return none }
+    window = try shortage(wait.cost, state.allowance, @shared)
+    Stall { stream, window, cost: wait.cost, waited }
+  })
 }
 
 fn shortage(cost: Amount, stream: Allowance, shared: Allowance) -> Shortage? {
@@ -117,4 +182,15 @@ fn shortage(cost: Amount, stream: Allowance, shared: Allowance) -> Shortage? {
     (false, true) => :shared
     (false, false) => none
   }
+}
+
+// The claims above are written in terms of these definitions.
+
+spec fn Sender.wait_of(self, stream: Id) -> Wait? { (try @streams.get(stream)).wait }
+
+spec fn Sender.is_stalled(self, stream: Id, now: MonotonicTime) -> Bool {
+  @wait_of(stream) is some(wait)
+    and now - wait.since >= @stall_after
+    and @available(stream) is some(most)
+    and most < wait.cost
 }

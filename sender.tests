@@ -6,14 +6,14 @@ fn credit_for(opening: Opening<Text>, limit: Amount) -> Credit<Text> {
 
 // Streams "a" and "b" may send 10 each, and 15 between them.
 fn sender_with_credit() -> Sender<Text> {
-  var sender = Sender<Text>.new()
+  var sender = Sender<Text>.new(5s)
   for stream in ["a", "b"] { sender.accept(credit_for(sender.open(stream), 10)) }
   sender.accept(:shared(15))
   sender
 }
 
 test "a stream needs credit from both windows" {
-  var sender = Sender<Text>.new()
+  var sender = Sender<Text>.new(5s)
   opening = sender.open("a")
   expect sender.send("a", 1) fails :no_credit(:both)
   sender.accept(credit_for(opening, 10))
@@ -39,7 +39,7 @@ test "a refused send changes nothing" {
 }
 
 test "the highest limit counts, in any order and however often it comes" (limits: List<u8>) {
-  var sender = Sender<Text>.new()
+  var sender = Sender<Text>.new(5s)
   opening = sender.open("a")
   for limit in limits + limits.reversed() {
     sender.accept(:shared(limit))
@@ -63,7 +63,7 @@ test "a stream can't be opened twice" {
 }
 
 test "totals and serials are refused rather than wrapped" {
-  var sender = Sender<Text>.new()
+  var sender = Sender<Text>.new(5s)
   sender.accept(credit_for(sender.open("a"), max_total))
   sender.accept(:shared(max_total))
   sender.send("a", max_total)
@@ -81,7 +81,7 @@ test "a closing gives the stream's total, and the shared credit stays spent" {
 }
 
 test "late credit for a closed stream can't be spent by the next one with its identifier" {
-  var sender = Sender<Text>.new()
+  var sender = Sender<Text>.new(5s)
   sender.accept(:shared(100))
   first = sender.open("a")
   _ = sender.close("a")
@@ -90,4 +90,60 @@ test "late credit for a closed stream can't be spent by the next one with its id
   expect sender.available("a") == 0
   sender.accept(credit_for(second, 5))
   expect sender.available("a") == 5
+}
+
+fn stalled(sender: Sender<Text>, now: MonotonicTime) -> Text {
+  sender.stalls(now).map(stall => "{stall.stream}:{stall.window}").join(" ")
+}
+
+test "a stall is reported on time, and retrying doesn't put it off" {
+  start = Clock.monotonic()
+  var sender = sender_with_credit()
+  sender.wait("a", 11, start)
+  sender.wait("a", 12, start + 4s)
+  expect sender.stalls(start + 4999ms).is_empty()
+  expect sender.stalls(start + 5s) == [Stall { stream: "a", window: :stream, cost: 12, waited: 5s }]
+}
+
+test "a stall names the window that's short now" {
+  start = Clock.monotonic()
+  var sender = sender_with_credit()
+  sender.wait("b", 16, start)
+  expect stalled(sender, start + 5s) == "b:both"
+  sender.accept(credit_for(Opening { stream: "b", serial: 1 }, 16))
+  expect stalled(sender, start + 5s) == "b:shared"
+  sender.accept(:shared(16))
+  expect stalled(sender, start + 5s) == ""
+}
+
+test "a stream whose shared credit keeps going to another is stalled" {
+  start = Clock.monotonic()
+  var sender = sender_with_credit()
+  sender.send("a", 6)
+  sender.wait("b", 10, start)
+  sender.accept(:shared(16))
+  sender.send("a", 4)
+  expect stalled(sender, start + 5s) == "b:shared"
+}
+
+test "a wait ends with a send, but not with an empty or refused one" {
+  start = Clock.monotonic()
+  var sender = sender_with_credit()
+  sender.wait("a", 11, start)
+  sender.send("a", 0)
+  expect sender.send("a", 11) fails :no_credit(:stream)
+  expect stalled(sender, start + 5s) == "a:stream"
+  sender.send("a", 1)
+  expect stalled(sender, start + 5s) == ""
+}
+
+test "a stream that stops waiting or closes isn't stalled" {
+  start = Clock.monotonic()
+  var sender = sender_with_credit()
+  for stream in ["a", "b"] { sender.wait(stream, 11, start) }
+  sender.stop_waiting("a")
+  _ = sender.close("b")
+  expect stalled(sender, MonotonicTime.distant_future()) == ""
+  expect sender.wait("b", 1, start) fails :not_open
+  expect sender.stop_waiting("b") fails :not_open
 }
