@@ -47,6 +47,13 @@ pub type Receiver<Id: Key + Copy + Owned> {
 }
   claim every _, state in @streams { not state.is_finished() }
   claim every id, state in @streams { not state.is_due() or @due.has(id) }
+
+  // Granted credit is never withdrawn.
+  claim every pub method {
+    @shared.limit() >= (old @shared).limit() and every id, before in old @streams {
+      if before.is_open and @is_open(id) { @streams[id].window.limit() >= before.window.limit() }
+    }
+  }
   claim @shared.buffered == @streams.values().sum(state => state.window.buffered)
 
 // The shared size bounds what all of the streams buffer together. Their own sizes may add up to
@@ -76,6 +83,12 @@ pub fn Receiver.is_open(self, stream: Id) -> Bool {
 pub fn Receiver.open(edit self, opening: Opening<Id>, size: Amount) fails ReceiverError {
   claim fails == (old self).is_open(opening.stream)
   claim if fails { identical(self, old self) }
+  claim @buffered_moved_by(0, opening.stream, old self)
+  claim if succeeds {
+    @window(opening.stream) is some(after)
+      and after.size == size
+      and after.room == max(size, after.buffered)
+  }
 
   if @is_open(opening.stream) { fail :already_open }
   left_over = @window(opening.stream)?.buffered else 0
@@ -88,7 +101,7 @@ pub fn Receiver.open(edit self, opening: Opening<Id>, size: Amount) fails Receiv
 pub fn Receiver.close(edit self, closing: Closing<Id>) fails ReceiverError {
   claim if fails { identical(self, old self) }
   claim if succeeds { not @is_open(closing.stream) }
-  claim @buffered(closing.stream) == (old self).buffered(closing.stream)
+  claim @buffered_moved_by(0, closing.stream, old self)
 
   edit state = @streams.get(closing.stream) else fail :not_open
   if not state.is_open or state.serial != closing.serial { fail :not_open }
@@ -110,7 +123,8 @@ pub fn Receiver.receive(edit self, stream: Id, cost: Amount) fails ReceiverError
       and cost <= before.credit()
       and cost <= (old @shared).credit())
   claim if fails { identical(self, old self) }
-  claim if succeeds { @buffered(stream) == (old self).buffered(stream) + cost }
+  claim if succeeds { @buffered_moved_by(cost, stream, old self) }
+  claim @same_room(old self)
 
   edit state = @streams.get(stream) else fail :not_open
   if not state.is_open { fail :not_open }
@@ -129,7 +143,14 @@ fn check_credit(cost: Amount, stream: Window, shared: Window) fails ReceiverErro
 pub fn Receiver.consume(edit self, stream: Id, amount: Amount) fails ReceiverError {
   claim succeeds == ((old self).window(stream) is some(before) and amount <= before.buffered)
   claim if fails { identical(self, old self) }
-  claim if succeeds { @buffered(stream) == (old self).buffered(stream) - amount }
+  claim if succeeds { @buffered_moved_by(-amount, stream, old self) }
+  claim if succeeds {
+    @shared.room == max(@shared.size, old @shared.room - amount) and every id, after in @streams {
+      before = (old @streams)[id].window
+      after.window.room
+        == if id == stream { max(before.size, before.room - amount) } else { before.room }
+    }
+  }
 
   edit state = @streams.get(stream) else fail :not_open
   if amount > state.window.buffered { fail :not_buffered }
@@ -144,6 +165,10 @@ pub fn Receiver.consume(edit self, stream: Id, amount: Amount) fails ReceiverErr
 pub fn Receiver.resize(edit self, stream: Id, size: Amount) fails ReceiverError {
   claim succeeds == (old self).is_open(stream)
   claim if fails { identical(self, old self) }
+  claim @buffered_moved_by(0, stream, old self)
+  claim if succeeds and (old self).window(stream) is some(before) {
+    @window(stream) is some(after) and after.size == size and after.room == max(size, before.room)
+  }
 
   edit state = @streams.get(stream) else fail :not_open
   if not state.is_open { fail :not_open }
@@ -151,7 +176,11 @@ pub fn Receiver.resize(edit self, stream: Id, size: Amount) fails ReceiverError 
   @due.add(stream)
 }
 
-pub fn Receiver.resize_shared(edit self, size: Amount) { @shared.resize(size) }
+pub fn Receiver.resize_shared(edit self, size: Amount) {
+  claim @shared.size == size and @shared.room == max(size, old @shared.room)
+
+  @shared.resize(size)
+}
 
 // Returns the credit to carry to the sender now, which is often none. Call it after each change or
 // batch of changes, and at `next_repeat`. Nothing is acknowledged, so every window is announced
@@ -226,4 +255,16 @@ internal spec fn Receiver.is_current(self, credit: Credit<Id>) -> Bool {
   }
 }
 
-internal spec fn Receiver.buffered(self, stream: Id) -> Int { @window(stream)?.buffered else 0 }
+spec fn Receiver.buffered(self, stream: Id) -> Int { @window(stream)?.buffered else 0 }
+
+// One stream's buffer changed by exactly this much, and no other's did.
+spec fn Receiver.buffered_moved_by(self, change: Int, stream: Id, before: Receiver<Id>) -> Bool {
+  every id: Id {
+    @buffered(id) == before.buffered(id) + if id == stream { change } else { 0 }
+  }
+}
+
+spec fn Receiver.same_room(self, before: Receiver<Id>) -> Bool {
+  @shared.room == before.shared.room
+    and every id: Id { @window(id)?.room == before.window(id)?.room }
+}
