@@ -1,0 +1,203 @@
+// This file is only here for its proofs, and the package's users can't import it.
+//
+// A Link joins the real Sender and Receiver by the worst network that's allowed. Its methods are
+// all the things that can happen, in any order. Each preserves the Link's claims, and
+// `deliver_data` and `deliver_control` claim that the receiver never turns away what the sender
+// sent.
+import ./amount { Amount }
+import ./messages { Closing, Credit, Opening }
+import ./receiver { Receiver }
+import ./sender { Sender }
+
+// A stream that was closed before its opening had arrived.
+data Unopened { opening: Opening<Int>, closing: Closing<Int> }
+
+// What's on its way to the receiver for one identifier, in the order that it was sent.
+data Path {
+  cost: Amount = 0,
+  closing: Closing<Int>? = none,
+  unopened: List<Unopened> = [],
+  opening: Opening<Int>? = none,
+}
+
+pub type Link {
+  sender: Sender<Int>,
+  receiver: Receiver<Int>,
+  paths: Map<Int, Path>,
+
+  // All that was ever announced. Any of it may arrive at any time, as often as it likes, or never.
+  credits: List<Credit<Int>>,
+}
+  // No shared credit goes missing, and the sender never has more than was granted.
+  claim @sender.shared.sent == @receiver.shared.received + @paths.values().sum(path => path.cost)
+  claim @sender.shared.limit <= @receiver.shared.limit()
+  claim every id: Int { @agrees_on(id) }
+  claim every credit in @credits { @is_harmless(credit) }
+
+// Whether the two sides' accounts of a stream differ by just what's on its way.
+spec fn Link.agrees_on(self, id: Int) -> Bool {
+  path = @paths.get(id) else return not @sender.streams.has(id) and not @receiver.is_open(id)
+
+  // The serial of the stream that the sender has open, if the receiver hasn't heard of it yet.
+  newest = path.opening?.serial else @sender.next_serial
+
+  sender_agrees = match @sender.streams.get(id) {
+    some(sending) => sending.serial < @sender.next_serial and match path.opening {
+      some(opening) =>
+        opening.stream == id and opening.serial == sending.serial and sending.allowance.limit == 0
+      none => path.closing is none
+        and path.unopened.is_empty()
+        and @receiver.streams.get(id) is some(receiving)
+        and receiving.is_open
+        and sending.serial == receiving.serial
+        and sending.allowance.sent == receiving.window.received + path.cost
+        and sending.allowance.limit <= receiving.window.limit()
+    }
+    none => path.opening is none
+  }
+
+  receiver_agrees = match path.closing {
+    some(closing) => @receiver.streams.get(id) is some(receiving)
+      and receiving.is_open
+      and closing.stream == id
+      and closing.serial == receiving.serial
+      and closing.serial < newest
+      and closing.total == receiving.window.received + path.cost
+      and closing.total <= receiving.window.limit()
+    none => (@sender.streams.has(id) and path.opening is none)
+      or (not @receiver.is_open(id) and path.cost == 0)
+  }
+
+  sender_agrees and receiver_agrees and every stream in path.unopened {
+    stream.opening.stream == id
+      and stream.opening.serial < newest
+      and stream.closing == Closing { stream: id, serial: stream.opening.serial, total: 0 }
+  }
+}
+
+// Whether the sender would either ignore this credit or stay within what's granted.
+spec fn Link.is_harmless(self, credit: Credit<Int>) -> Bool {
+  match credit {
+    :shared(limit) => limit <= @receiver.shared.limit()
+    :stream(granted) => granted.serial < @sender.next_serial
+      and if @sender.streams.get(granted.stream) is some(sending)
+          and sending.serial == granted.serial {
+            @paths.get(granted.stream) is some(path)
+              and path.opening is none
+              and @receiver.window(granted.stream) is some(window)
+              and granted.limit <= window.limit()
+          }
+  }
+}
+
+spec fn Link.has_heard(self, credit: Credit<Int>) -> Bool {
+  match credit {
+    :shared(limit) => @sender.shared.limit >= limit
+    :stream(granted) => if @sender.streams.get(granted.stream) is some(sending) {
+      sending.serial != granted.serial or sending.allowance.limit >= granted.limit
+    }
+  }
+}
+
+pub fn Link.new(shared_size: Amount, repeat_every: Duration, stall_after: Duration) -> Link {
+  Link {
+    sender: Sender.new(stall_after),
+    receiver: Receiver.new(shared_size, repeat_every),
+    paths: Map(),
+    credits: [],
+  }
+}
+
+pub fn Link.open(edit self, stream: Int) {
+  opening = @sender.open(stream) catch _ { return }
+  @paths.get_or_insert(stream, Path {}).opening = opening
+}
+
+pub fn Link.send(edit self, stream: Int, cost: Amount) {
+  @sender.send(stream, cost) catch _ { return }
+  @paths[stream].cost += cost
+}
+
+pub fn Link.close(edit self, stream: Int) {
+  closing = @sender.close(stream) catch _ { return }
+  edit path = @paths[stream]
+  match path.opening.take() {
+    some(opening) => path.unopened.push(Unopened { opening, closing })
+    none => path.closing = closing
+  }
+}
+
+pub fn Link.wait(edit self, stream: Int, cost: Amount, now: MonotonicTime) {
+  @sender.wait(stream, cost, now) catch _ {}
+}
+
+pub fn Link.stop_waiting(edit self, stream: Int) {
+  @sender.stop_waiting(stream) catch _ {}
+}
+
+pub fn Link.consume(edit self, stream: Int, amount: Amount) {
+  @receiver.consume(stream, amount) catch _ {}
+}
+
+pub fn Link.resize(edit self, stream: Int, size: Amount) {
+  @receiver.resize(stream, size) catch _ {}
+}
+
+pub fn Link.resize_shared(edit self, size: Amount) { @receiver.resize_shared(size) }
+
+pub fn Link.announce(edit self, now: MonotonicTime) {
+  @credits.append(@receiver.announcements(now))
+}
+
+pub fn Link.deliver_credit(edit self, at: Int) {
+  if @credits.get(at) is some(credit) { @sender.accept(credit) }
+}
+
+// One repeat that gets through makes up for all the credit that was lost before it.
+pub fn Link.catch_up(edit self, stream: Int) {
+  claim if @paths.get(stream) is some(path) and path == Path {} and @sender.streams.has(stream) {
+    @sender.streams[stream].allowance.credit() == @receiver.streams[stream].window.credit()
+  }
+
+  claim @sender.shared.limit == @receiver.shared.limit()
+
+  credits = @receiver.announcements(@receiver.next_repeat)
+  prove every credit in credits { @is_harmless(credit) }
+  for at, credit in credits {
+    invariant every id: Int { @agrees_on(id) }
+    invariant every earlier in @credits { @is_harmless(earlier) }
+    invariant every each in credits { @is_harmless(each) }
+    invariant @sender.shared.limit <= @receiver.shared.limit()
+    invariant @sender.shared.sent == (old @sender).shared.sent
+    invariant every heard in credits[..at] { @has_heard(heard) }
+
+    @sender.accept(credit)
+  }
+}
+
+// Any part of the data that's on its way arrives.
+pub fn Link.deliver_data(edit self, stream: Int, cost: Amount) {
+  claim succeeds
+
+  edit path = @paths.get(stream) else return
+  if not (0 < cost <= path.cost) { return }
+  @receiver.receive(stream, cost)
+  path.cost -= cost
+}
+
+// The next opening or closing arrives. Any data that was ahead of a closing has been lost.
+pub fn Link.deliver_control(edit self, stream: Int, size: Amount) {
+  claim succeeds
+
+  edit path = @paths.get(stream) else return
+  if path.closing.take() is some(closing) {
+    @receiver.close(closing)
+    path.cost = 0
+  } else if not path.unopened.is_empty() {
+    next = path.unopened.remove(0)
+    @receiver.open(next.opening, size)
+    path.closing = next.closing
+  } else if path.opening.take() is some(opening) {
+    @receiver.open(opening, size)
+  }
+}
