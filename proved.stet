@@ -4,6 +4,10 @@
 // all the things that can happen, in any order. Each preserves the Link's claims, and
 // `deliver_data` and `deliver_control` claim that the receiver never turns away what the sender
 // sent.
+
+// A step that panicked would satisfy its claims for nothing.
+must not panic
+
 import ./amount { Amount }
 import ./messages { Closing, Credit, Opening }
 import ./receiver { Receiver }

@@ -48,6 +48,13 @@ pub type Receiver<Id: Key + Copy + Owned> {
   claim every _, state in @streams { not state.is_finished() }
   claim every id, state in @streams { not state.is_due() or @due.has(id) }
 
+  // Room only grows to a size that the user asked for.
+  claim every pub method {
+    @shared.room <= max(old @shared.room, @shared.size) and every id, after in @streams {
+      after.window.room <= max((old self).window(id)?.room else 0, after.window.size)
+    }
+  }
+
   // Granted credit is never withdrawn.
   claim every pub method {
     @shared.limit() >= (old @shared).limit() and every id, before in old @streams {

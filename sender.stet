@@ -76,6 +76,16 @@ pub fn Sender.close(edit self, stream: Id) -> Closing<Id> fails SenderError {
 // Takes in credit from the receiver. Credit that's out of date, or is for a stream that has closed,
 // is ignored.
 pub fn Sender.accept(edit self, credit: Credit<Id>) {
+  claim if credit is :shared(limit) { @shared.limit == max(old @shared.limit, limit) }
+  claim if credit is :stream(granted) and (old @streams).get(granted.stream) is some(before) {
+    @streams[granted.stream].allowance.limit
+      == if granted.serial == before.serial {
+        max(before.allowance.limit, granted.limit)
+      } else {
+        before.allowance.limit
+      }
+  }
+
   // No message takes credit away.
   claim @shared.credit() >= (old @shared).credit()
   claim every id, before in old @streams {
