@@ -1,4 +1,5 @@
 // The receiving side, which sets room aside and grants credit for it.
+import random
 import ./amount { Amount }
 import ./messages { Closing, Credit, Opening, Serial, StreamCredit }
 import ./window { Window }
@@ -231,7 +232,15 @@ pub fn Receiver.announcements(edit self, now: MonotonicTime) -> List<Credit<Id>>
     }
   }
 
+  if repeats { shuffle(edit credits, now) }
   credits
+}
+
+// Loss often goes by position, as when a full queue drops the end of a burst. If repeats kept one
+// order, the same windows would lose their credit every time.
+fn shuffle<Id: Owned>(edit credits: List<Credit<Id>>, now: MonotonicTime) {
+  var rng = random.new((now - MonotonicTime.distant_past()).micros())
+  rng.shuffle(edit credits)
 }
 
 // The claims above are written in terms of these definitions.

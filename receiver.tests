@@ -40,25 +40,26 @@ test "credit that was granted before a shrink is honored" {
   expect receiver.window("a")?.room == 2 and receiver.shared.room == 5
 }
 
-// What's announced, with each window's name and limit.
+// What's announced, with each window's name and limit, in order of name.
 fn announced(edit receiver: Receiver<Text>, now: MonotonicTime) -> Text {
   receiver.announcements(now)
     .map(credit => match credit {
       :shared(limit) => "shared={limit}"
       :stream(granted) => "{granted.stream}={granted.limit}"
     })
+    .sorted()
     .join(" ")
 }
 
 test "new and resized windows are announced at once" {
   now = Clock.monotonic()
   var receiver = receiver_with_streams()
-  expect announced(edit receiver, now) == "shared=15 a=10 b=10"
+  expect announced(edit receiver, now) == "a=10 b=10 shared=15"
   expect announced(edit receiver, now) == ""
   receiver.open(Opening { stream: "c", serial: 2 }, 4)
   receiver.resize("a", 11)
   receiver.resize_shared(16)
-  expect announced(edit receiver, now) == "shared=16 c=4 a=11"
+  expect announced(edit receiver, now) == "a=11 c=4 shared=16"
 }
 
 test "freed room is announced once it would double the sender's credit" {
@@ -92,7 +93,7 @@ test "every window is repeated on time, with its latest limit" {
   receiver.receive("a", 1)
   receiver.consume("a", 1)
   expect announced(edit receiver, start + 999ms) == ""
-  expect announced(edit receiver, start + 1s) == "shared=16 a=11 b=10"
+  expect announced(edit receiver, start + 1s) == "a=11 b=10 shared=16"
   expect receiver.next_repeat == start + 2s
 }
 
@@ -104,7 +105,7 @@ test "a closed stream gets no more credit, and is forgotten once it's drained" {
   expect receiver.receive("a", 0) fails :not_open
   expect receiver.resize("a", 20) fails :not_open
   receiver.consume("a", 4)
-  expect announced(edit receiver, Clock.monotonic()) == "shared=19 b=10"
+  expect announced(edit receiver, Clock.monotonic()) == "b=10 shared=19"
   receiver.consume("a", 2)
   expect receiver.window("a") is none and receiver.shared.credit() == 15
 }
@@ -144,4 +145,15 @@ test "data that a closed stream left counts against the next one with its identi
   expect receiver.window("a")?.room == 6 and receiver.window("a")?.limit() == 0
   receiver.consume("a", 5)
   expect receiver.window("a")?.room == 4 and receiver.window("a")?.limit() == 3
+}
+
+test "loss that always hits the same places in a repeat doesn't starve a window" {
+  survivor = each(0..3)
+  var receiver = receiver_with_streams(), now = Clock.monotonic(), heard = List<Credit<Text>>()
+  for _ in 0..30 {
+    heard.push_unique(receiver.announcements(now)[survivor])
+    now += 1s
+  }
+
+  expect heard.size == 3
 }
