@@ -1,0 +1,51 @@
+// What a user of the package writes.
+import credit { Closing, Credit, Opening, Receiver, Sender }
+import json { Json }
+
+test "the example in README.md" {
+  now = Clock.monotonic()
+  var sender = Sender<Text>.new(stall_after: 5s)
+  var receiver = Receiver<Text>.new(shared_size: 100, repeat_every: 1s)
+
+  receiver.open(sender.open("logs"), size: 60)
+  for message in receiver.announcements(now) { sender.accept(message) }
+
+  sender.send("logs", 50)
+  receiver.receive("logs", 50)
+
+  // Only 10 are left. A refusal changes nothing, so say that the stream is waiting.
+  sender.send("logs", 20) catch :no_credit(_) { sender.wait("logs", 20, now) }
+  expect sender.stalls(now + 5s)[0].window == :stream
+
+  receiver.consume("logs", 50)
+  for message in receiver.announcements(now + 5s) { sender.accept(message) }
+  expect sender.available("logs") == 60
+
+  receiver.close(sender.close("logs"))
+}
+
+data Connection { host: Text, port: u16 }
+
+type Frame =
+  | opening(Opening<Connection>)
+  | granted(Credit<Connection>)
+  | closing(Closing<Connection>)
+
+Frame is Json
+
+test "a record can identify a stream, and messages can travel as JSON" {
+  stream = Connection { host: "example.org", port: 443 }
+  var sender = Sender<Connection>.new(5s), receiver = Receiver<Connection>.new(100, 1s)
+  opening = sender.open(stream)
+  receiver.open(opening, 60)
+
+  var frames: List<Frame> = [:opening(opening), :closing(sender.close(stream))]
+  for message in receiver.announcements(Clock.monotonic()) { frames.push(:granted(message)) }
+  expect frames.size == 4
+  for frame in frames { expect json.decode<Frame>(json.encode(frame)) == frame }
+}
+
+test "a negative limit is refused as it's read" {
+  expect json.decode<Frame>(`{"granted":{"shared":1}}`) == :granted(:shared(1))
+  expect json.decode<Frame>(`{"granted":{"shared":-1}}`) fails _
+}
