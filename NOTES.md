@@ -18,3 +18,17 @@
    stream gives back all that it held.
 6. I'm told of a stall exactly when a stream has waited too long and still can't send, and told
    which window is to blame.
+
+## Other rules that a user would notice
+- Closing is the one way that room falls without data being consumed: the sender gives up the
+  stream's unspent credit, and data that never arrived counts as consumed in the shared window.
+- Only the sender opens and closes streams. A receiver declines one by ignoring its opening, so that
+  it never gets credit, and pauses one by resizing it to 0.
+- Credit is granted as soon as there's room, even before it's announced. So growing a window can't be
+  undone by shrinking it straight away.
+- What a closed stream left in the buffer counts against the next stream with its identifier.
+- A send that costs 0 needs no credit, and doesn't end a wait. Any other send does, even a smaller
+  one than was waited for. Credit arriving doesn't, since another stream may spend it first.
+- A stall is reported by every call of `stalls` for as long as it lasts.
+- Totals never wrap. A pair carries at most 2^63 - 1 units in its life, and a send that would pass
+  that fails with `exhausted`.
