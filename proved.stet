@@ -163,6 +163,13 @@ pub fn Link.catch_up(edit self, stream: Int) {
     @sender.streams[stream].allowance.credit() == @receiver.streams[stream].window.credit()
   }
 
+  // That holds with data still on its way too, once the stream's opening has arrived.
+  claim if @paths.get(stream) is some(path)
+      and path.opening is none
+      and @sender.streams.has(stream) {
+    @sender.streams[stream].allowance.limit == @receiver.streams[stream].window.limit()
+  }
+
   claim @sender.shared.limit == @receiver.shared.limit()
 
   credits = @receiver.announcements(@receiver.next_repeat)
