@@ -46,6 +46,7 @@ pub type Receiver<Id: Key + Copy + Owned> {
   // When `announcements` next has to be called, even if nothing else happens.
   pub readonly next_repeat: MonotonicTime,
 }
+  claim @shared.buffered == @streams.values().sum(state => state.window.buffered)
   claim every _, state in @streams { not state.is_finished() }
   claim every id, state in @streams { not state.is_due() or @due.has(id) }
 
@@ -62,11 +63,9 @@ pub type Receiver<Id: Key + Copy + Owned> {
       if before.is_open and @is_open(id) { @streams[id].window.limit() >= before.window.limit() }
     }
   }
-  claim @shared.buffered == @streams.values().sum(state => state.window.buffered)
 
 // The shared size bounds what all of the streams buffer together. Their own sizes may add up to
-// more.
-// A lost announcement holds the sender up for about `repeat_every`.
+// more. A lost announcement holds the sender up for about `repeat_every`.
 pub fn Receiver.new(shared_size: Amount, repeat_every: Duration) -> Receiver<Id> {
   claim result.shared.room == shared_size
 
