@@ -1,13 +1,5 @@
 # Notes
 
-## Open questions
-- **How does a wait begin, if a refused send changes nothing?** Read strictly, a refusal can't start
-  the stall clock. So the user says that a stream is waiting with a call of its own, `wait`, and a
-  stream that never does is never reported.
-- **May data be lost or repeated too?** SPEC.md only says that of credit. We take it that a stream's
-  opening, data and closing arrive in order and at most once. Data that's lost holds its credit
-  until the stream closes.
-
 ## Rules that must always hold
 1. My buffer never holds more than the room I set aside, for one stream or for all of them together.
 2. If my sender obeys, nothing it sends is turned away, however credit is lost, repeated or
@@ -18,6 +10,10 @@
    stream gives back all that it held.
 6. I'm told of a stall exactly when a stream has waited too long and still can't send, and told
    which window is to blame.
+7. A wait begins when I call `wait`, and in no other way. A refused send doesn't start the stall
+   clock, so a stream for which I never call it is never reported.
+8. I carry a stream's opening, data and closing in order, and at most once. Only credit may be
+   repeated or reordered. Data that's lost holds its credit until the stream closes.
 
 ## Other rules that a user would notice
 - Closing is the one way that room falls without data being consumed: the sender gives up the
