@@ -8,10 +8,9 @@
 // A step that panicked would satisfy its claims for nothing.
 must not panic
 
-import ./amount { Amount }
-import ./messages { Closing, Credit, Opening }
-import ./receiver { Receiver }
-import ./sender { Sender }
+// If this imports the private modules instead, `stet prove` lists their loop invariants as not
+// proved.
+import ./credit { Amount, Closing, Credit, Opening, Receiver, Sender }
 
 // A stream that was closed before its opening had arrived.
 data Unopened { opening: Opening<Int>, closing: Closing<Int> }
