@@ -43,10 +43,20 @@ pub type Sender<Id: Key + Copy + Owned> {
   internal readonly next_serial: Serial,
   stall_after: Duration,
 }
+  // Credit is never taken back from an open window.
+  claim every pub method {
+    @shared.limit >= old @shared.limit and every id, before in old @streams {
+      if @streams.get(id) is some(after) {
+        after.serial == before.serial and after.allowance.limit >= before.allowance.limit
+      }
+    }
+  }
 
 // A new sender has no credit until it hears from the receiver. Make `stall_after` a few times
 // the receiver's `repeat_every`, or one lost announcement will look like a stall.
 pub fn Sender.new(stall_after: Duration) -> Sender<Id> {
+  claim result.shared.limit == 0 and result.streams.is_empty()
+
   Sender { shared: Allowance {}, streams: Map(), next_serial: 0, stall_after }
 }
 
@@ -55,6 +65,7 @@ pub fn Sender.open(edit self, stream: Id) -> Opening<Id> fails SenderError {
   claim fails == ((old @streams).has(stream) or old @next_serial == max_total)
   claim if fails { identical(self, old self) }
   claim if succeeds { @available(stream) == 0 and @wait_of(stream) is none }
+  claim @shared == old @shared and @same_other_streams(stream, old self)
 
   if @streams.has(stream) { fail :already_open }
   serial = @next_serial
@@ -68,6 +79,7 @@ pub fn Sender.open(edit self, stream: Id) -> Opening<Id> fails SenderError {
 pub fn Sender.close(edit self, stream: Id) -> Closing<Id> fails SenderError {
   claim succeeds == (old @streams).has(stream)
   claim if succeeds { @available(stream) is none } else { identical(self, old self) }
+  claim @shared == old @shared and @same_other_streams(stream, old self)
 
   state = @streams.swap_remove(stream) else fail :not_open
   Closing { stream, serial: state.serial, total: state.allowance.sent }
@@ -85,6 +97,15 @@ pub fn Sender.accept(edit self, credit: Credit<Id>) {
         before.allowance.limit
       }
   }
+
+  // A message changes only the window that it names.
+  claim match credit {
+    :shared(_) => identical(@streams, old @streams)
+    :stream(granted) => @shared == old @shared and @same_other_streams(granted.stream, old self)
+  }
+
+  claim @shared.sent == old @shared.sent
+  claim every id: Id { @allowance_of(id)?.sent == (old self).allowance_of(id)?.sent }
 
   // No message takes credit away.
   claim @shared.credit() >= (old @shared).credit()
@@ -107,6 +128,11 @@ pub fn Sender.accept(edit self, credit: Credit<Id>) {
 
 // The most that a stream can send now, or none if it isn't open.
 pub fn Sender.available(self, stream: Id) -> Amount? {
+  claim match @allowance_of(stream) {
+    some(own) => result == min(own.limit - own.sent, @shared.limit - @shared.sent)
+    none => result is none
+  }
+
   state = try @streams.get(stream)
   min(state.allowance.credit(), @shared.credit())
 }
@@ -119,6 +145,14 @@ pub fn Sender.send(edit self, stream: Id, cost: Amount) fails SenderError {
   claim if succeeds {
     @available(stream) == ((old self).available(stream) else 0) - cost
   }
+
+  // Each window is charged exactly the cost, and no other stream's own credit is touched.
+  claim if succeeds {
+    @shared.has_spent(cost, old @shared)
+      and @streams[stream].allowance.has_spent(cost, (old @streams)[stream].allowance)
+  }
+
+  claim @same_other_streams(stream, old self)
 
   claim every id: Id {
     @wait_of(id)
@@ -137,6 +171,8 @@ pub fn Sender.send(edit self, stream: Id, cost: Amount) fails SenderError {
 // stops waiting or closes. Calling this again changes the cost, but doesn't restart the clock.
 pub fn Sender.wait(edit self, stream: Id, cost: Amount, now: MonotonicTime) fails SenderError {
   claim succeeds == (old @streams).has(stream)
+  claim if fails { identical(self, old self) }
+  claim @same_credit(old self)
   claim if succeeds {
     @wait_of(stream) == Wait { cost, since: (old self).wait_of(stream)?.since else now }
   }
@@ -148,6 +184,8 @@ pub fn Sender.wait(edit self, stream: Id, cost: Amount, now: MonotonicTime) fail
 // Says that a stream no longer has anything to send.
 pub fn Sender.stop_waiting(edit self, stream: Id) fails SenderError {
   claim succeeds == (old @streams).has(stream)
+  claim if fails { identical(self, old self) }
+  claim @same_credit(old self)
   claim @wait_of(stream) is none
 
   edit state = @streams.get(stream) else fail :not_open
@@ -195,6 +233,21 @@ fn shortage(cost: Amount, stream: Allowance, shared: Allowance) -> Shortage? {
 }
 
 // The claims above are written in terms of these definitions.
+
+spec fn Allowance.has_spent(self, cost: Int, before: Allowance) -> Bool {
+  @limit == before.limit and @sent == before.sent + cost
+}
+
+spec fn Sender.allowance_of(self, stream: Id) -> Allowance? { @streams.get(stream)?.allowance }
+
+spec fn Sender.same_credit(self, before: Sender<Id>) -> Bool {
+  @shared == before.shared and every id: Id { @allowance_of(id) == before.allowance_of(id) }
+}
+
+// No other stream was opened or closed, and each has the same credit and the same wait.
+spec fn Sender.same_other_streams(self, stream: Id, before: Sender<Id>) -> Bool {
+  every id: Id { id == stream or @streams.get(id) == before.streams.get(id) }
+}
 
 spec fn Sender.wait_of(self, stream: Id) -> Wait? { (try @streams.get(stream)).wait }
 
