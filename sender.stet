@@ -52,10 +52,18 @@ pub type Sender<Id: Key + Copy + Owned> {
     }
   }
 
+  claim every pub method { @stall_after == old @stall_after }
+
+  // A wait begins with `wait`, and no other call moves its clock.
+  claim every pub method except [wait] {
+    every id, after in @streams { after.wait is none or after.wait == (old self).wait_of(id) }
+  }
+
 // A new sender has no credit until it hears from the receiver. Make `stall_after` a few times
 // the receiver's `repeat_every`, or one lost announcement will look like a stall.
 pub fn Sender.new(stall_after: Duration) -> Sender<Id> {
   claim result.shared.limit == 0 and result.streams.is_empty()
+  claim result.stall_after == stall_after
 
   Sender { shared: Allowance {}, streams: Map(), next_serial: 0, stall_after }
 }
@@ -172,7 +180,7 @@ pub fn Sender.send(edit self, stream: Id, cost: Amount) fails SenderError {
 pub fn Sender.wait(edit self, stream: Id, cost: Amount, now: MonotonicTime) fails SenderError {
   claim succeeds == (old @streams).has(stream)
   claim if fails { identical(self, old self) }
-  claim @same_credit(old self)
+  claim @same_credit(old self) and @same_other_streams(stream, old self)
   claim if succeeds {
     @wait_of(stream) == Wait { cost, since: (old self).wait_of(stream)?.since else now }
   }
@@ -185,7 +193,7 @@ pub fn Sender.wait(edit self, stream: Id, cost: Amount, now: MonotonicTime) fail
 pub fn Sender.stop_waiting(edit self, stream: Id) fails SenderError {
   claim succeeds == (old @streams).has(stream)
   claim if fails { identical(self, old self) }
-  claim @same_credit(old self)
+  claim @same_credit(old self) and @same_other_streams(stream, old self)
   claim @wait_of(stream) is none
 
   edit state = @streams.get(stream) else fail :not_open
@@ -210,6 +218,8 @@ pub fn Sender.stalls(self, now: MonotonicTime) -> List<Stall<Id>> {
       any stall in result { stall.stream == id }
     }
   }
+
+  claim result.all_distinct(stall => stall.stream)
 
   @streams.filter_map((stream, state) => {
     wait = try state.wait

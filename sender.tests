@@ -147,3 +147,35 @@ test "a stream that stops waiting or closes isn't stalled" {
   expect sender.wait("b", 1, start) fails :not_open
   expect sender.stop_waiting("b") fails :not_open
 }
+
+test "a refused send doesn't start a wait" {
+  var sender = sender_with_credit()
+  expect sender.send("a", 11) fails :no_credit(:stream)
+  expect stalled(sender, MonotonicTime.distant_future()) == ""
+}
+
+test "a stream keeps its credit and its wait, whatever the others do" {
+  start = Clock.monotonic()
+  var sender = sender_with_credit()
+  sender.wait("b", 11, start)
+
+  _ = sender.open("c")
+  sender.wait("a", 12, start + 1s)
+  sender.stop_waiting("a")
+  sender.send("a", 1)
+  _ = sender.close("a")
+
+  expect sender.available("b") == 10
+  expect sender.stalls(start + 5s) == [Stall { stream: "b", window: :stream, cost: 11, waited: 5s }]
+}
+
+test "a stall takes as long as the user asked, however short or long that is" {
+  start = Clock.monotonic()
+  stall_after = each(0s, 1us, 1_000_000h)
+  var sender = Sender<Text>.new(stall_after)
+  _ = sender.open("a")
+  sender.wait("a", 1, start)
+  expect stalled(sender, MonotonicTime.distant_past()) == ""
+  expect stalled(sender, start + stall_after - 1us) == ""
+  expect stalled(sender, start + stall_after) == "a:both"
+}
