@@ -106,9 +106,26 @@ pub fn Receiver.open(edit self, opening: Opening<Id>, size: Amount) fails Receiv
 // Closes a stream. What it has buffered can still be consumed, and what was sent but never arrived
 // is written off, so none of the shared window is lost.
 pub fn Receiver.close(edit self, closing: Closing<Id>) fails ReceiverError {
+  spec never_arrived = closing.total - ((old self).window(closing.stream)?.received else 0)
+
+  claim succeeds
+    == ((old @streams).get(closing.stream) is some(before)
+      and before.is_open
+      and before.serial == closing.serial
+      and 0 <= never_arrived <= min(before.window.credit(), (old @shared).credit()))
   claim if fails { identical(self, old self) }
   claim if succeeds { not @is_open(closing.stream) }
   claim @buffered_moved_by(0, closing.stream, old self)
+  claim @same_other_streams(closing.stream, old self)
+  claim if succeeds and @window(closing.stream) is some(after) {
+    after.size == 0 and after.room == after.buffered
+  }
+
+  // The shared room only falls if a shrink is pending and data was lost.
+  claim if succeeds {
+    @shared.received == old @shared.received + never_arrived
+      and @shared.room == max(old @shared.size, old @shared.room - never_arrived)
+  }
 
   edit state = @streams.get(closing.stream) else fail :not_open
   if not state.is_open or state.serial != closing.serial { fail :not_open }
@@ -277,6 +294,11 @@ spec fn Receiver.buffered_moved_by(self, change: Int, stream: Id, before: Receiv
   every id: Id {
     @buffered(id) == before.buffered(id) + if id == stream { change } else { 0 }
   }
+}
+
+// No other stream was opened or closed, and each has the same window in every respect.
+spec fn Receiver.same_other_streams(self, stream: Id, before: Receiver<Id>) -> Bool {
+  every id: Id { id == stream or @streams.get(id) == before.streams.get(id) }
 }
 
 spec fn Receiver.same_room(self, before: Receiver<Id>) -> Bool {

@@ -116,6 +116,18 @@ test "closing frees the shared credit of data that never arrived" {
   expect receiver.window("a") is none and receiver.shared.limit() == 24
 }
 
+test "during a shrink, closing lowers the shared room by just what never arrived" {
+  (total, room) = each((2, 15), (5, 12), (10, 9))
+  var receiver = receiver_with_streams()
+  receiver.receive("a", 2)
+  receiver.receive("b", 3)
+  receiver.resize_shared(9)
+  other = receiver.window("b")
+  receiver.close(Closing { stream: "a", serial: 0, total })
+  expect receiver.shared.room == room and receiver.shared.size == 9
+  expect receiver.is_open("b") and receiver.window("b") == other
+}
+
 test "a closing that can't be true changes nothing" {
   var receiver = receiver_with_streams()
   receiver.receive("a", 6)
