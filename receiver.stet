@@ -57,6 +57,22 @@ pub type Receiver<Id: Key + Copy + Owned> {
     }
   }
 
+  claim every pub method except [resize_shared] { @shared.size == old @shared.size }
+  claim every pub method except [open, close, resize] {
+    every id, after in @streams { (old self).window(id)?.size == after.window.size }
+  }
+
+  // Only the sender's messages open and close a stream.
+  claim every pub method except [open] {
+    every id, after in @streams { not after.is_open or (old self).is_open(id) }
+  }
+
+  claim every pub method except [close] {
+    every id, before in old @streams {
+      if before.is_open { @is_open(id) and @streams[id].serial == before.serial }
+    }
+  }
+
   // Granted credit is never withdrawn.
   claim every pub method {
     @shared.limit() >= (old @shared).limit() and every id, before in old @streams {
@@ -67,7 +83,8 @@ pub type Receiver<Id: Key + Copy + Owned> {
 // The shared size bounds what all of the streams buffer together. Their own sizes may add up to
 // more. A lost announcement holds the sender up for about `repeat_every`.
 pub fn Receiver.new(shared_size: Amount, repeat_every: Duration) -> Receiver<Id> {
-  claim result.shared.room == shared_size
+  claim result.shared.size == shared_size and result.shared.room == shared_size
+  claim result.streams.is_empty()
 
   Receiver {
     shared: Window(shared_size),
@@ -91,8 +108,10 @@ pub fn Receiver.open(edit self, opening: Opening<Id>, size: Amount) fails Receiv
   claim fails == (old self).is_open(opening.stream)
   claim if fails { identical(self, old self) }
   claim @buffered_moved_by(0, opening.stream, old self)
+  claim @shared == old @shared and @same_other_streams(opening.stream, old self)
   claim if succeeds {
-    @window(opening.stream) is some(after)
+    @is_open(opening.stream)
+      and @window(opening.stream) is some(after)
       and after.size == size
       and after.room == max(size, after.buffered)
   }
@@ -148,7 +167,7 @@ pub fn Receiver.receive(edit self, stream: Id, cost: Amount) fails ReceiverError
       and cost <= (old @shared).credit())
   claim if fails { identical(self, old self) }
   claim if succeeds { @buffered_moved_by(cost, stream, old self) }
-  claim @same_room(old self)
+  claim @same_room(old self) and @same_other_streams(stream, old self)
 
   edit state = @streams.get(stream) else fail :not_open
   if not state.is_open { fail :not_open }
@@ -168,6 +187,7 @@ pub fn Receiver.consume(edit self, stream: Id, amount: Amount) fails ReceiverErr
   claim succeeds == ((old self).window(stream) is some(before) and amount <= before.buffered)
   claim if fails { identical(self, old self) }
   claim if succeeds { @buffered_moved_by(-amount, stream, old self) }
+  claim @same_other_streams(stream, old self)
   claim if succeeds {
     @shared.room == max(@shared.size, old @shared.room - amount) and every id, after in @streams {
       before = (old @streams)[id].window
@@ -190,6 +210,7 @@ pub fn Receiver.resize(edit self, stream: Id, size: Amount) fails ReceiverError 
   claim succeeds == (old self).is_open(stream)
   claim if fails { identical(self, old self) }
   claim @buffered_moved_by(0, stream, old self)
+  claim @shared == old @shared and @same_other_streams(stream, old self)
   claim if succeeds and (old self).window(stream) is some(before) {
     @window(stream) is some(after) and after.size == size and after.room == max(size, before.room)
   }
@@ -202,6 +223,7 @@ pub fn Receiver.resize(edit self, stream: Id, size: Amount) fails ReceiverError 
 
 pub fn Receiver.resize_shared(edit self, size: Amount) {
   claim @shared.size == size and @shared.room == max(size, old @shared.room)
+  claim identical(@streams, old @streams)
 
   @shared.resize(size)
 }

@@ -31,10 +31,22 @@ internal fn Window.new(size: Amount, buffered: Amount = 0) -> Window {
 }
 
 // How much more may arrive. No credit is granted that would take the total past max_total.
-pub fn Window.credit(self) -> Amount { min(@room - @buffered, max_total - @received) }
+pub fn Window.credit(self) -> Amount {
+  // Spending it all can't overflow the room, and no free room is held back.
+  claim @buffered + result <= @room
+  claim @buffered + result == @room or @received + result == Int.max_value()
+
+  min(@room - @buffered, max_total - @received)
+}
 
 // The running total of the credit that has been granted.
-pub fn Window.limit(self) -> Amount { @received + @credit() }
+pub fn Window.limit(self) -> Amount {
+  spec consumed = @received - @buffered
+
+  claim result == min(consumed + @room, Int.max_value())
+
+  @received + @credit()
+}
 
 internal fn Window.receive(edit self, cost: Amount) {
   proved require cost <= @credit()
