@@ -48,7 +48,20 @@ pub type Receiver<Id: Key + Copy + Owned> {
 }
   claim @shared.buffered == @streams.values().sum(state => state.window.buffered)
   claim every _, state in @streams { not state.is_finished() }
-  claim every id, state in @streams { not state.is_due() or @due.has(id) }
+  claim every id, state in @streams { state.is_due() == (state.is_open and @due.has(id)) }
+  claim every pub method { @repeat_every == old @repeat_every }
+  claim every pub method except [announcements] { @next_repeat == old @next_repeat }
+
+  // What the sender was last told is remembered until the window is resized or announced again.
+  claim every pub method except [resize_shared, announcements] {
+    @shared.announced == old @shared.announced
+  }
+
+  claim every pub method except [open, resize, announcements] {
+    every id, after in @streams {
+      after.window.announced == (old @streams)[id].window.announced
+    }
+  }
 
   // Room only grows to a size that the user asked for.
   claim every pub method {
@@ -85,6 +98,7 @@ pub type Receiver<Id: Key + Copy + Owned> {
 pub fn Receiver.new(shared_size: Amount, repeat_every: Duration) -> Receiver<Id> {
   claim result.shared.size == shared_size and result.shared.room == shared_size
   claim result.streams.is_empty()
+  claim result.repeat_every == repeat_every and result.next_repeat == MonotonicTime.distant_past()
 
   Receiver {
     shared: Window(shared_size),
@@ -114,6 +128,7 @@ pub fn Receiver.open(edit self, opening: Opening<Id>, size: Amount) fails Receiv
       and @window(opening.stream) is some(after)
       and after.size == size
       and after.room == max(size, after.buffered)
+      and after.announced is none
   }
 
   if @is_open(opening.stream) { fail :already_open }
@@ -212,7 +227,10 @@ pub fn Receiver.resize(edit self, stream: Id, size: Amount) fails ReceiverError 
   claim @buffered_moved_by(0, stream, old self)
   claim @shared == old @shared and @same_other_streams(stream, old self)
   claim if succeeds and (old self).window(stream) is some(before) {
-    @window(stream) is some(after) and after.size == size and after.room == max(size, before.room)
+    @window(stream) is some(after)
+      and after.size == size
+      and after.room == max(size, before.room)
+      and after.announced is none
   }
 
   edit state = @streams.get(stream) else fail :not_open
@@ -223,6 +241,7 @@ pub fn Receiver.resize(edit self, stream: Id, size: Amount) fails ReceiverError 
 
 pub fn Receiver.resize_shared(edit self, size: Amount) {
   claim @shared.size == size and @shared.room == max(size, old @shared.room)
+  claim @shared.announced is none
   claim identical(@streams, old @streams)
 
   @shared.resize(size)
@@ -235,9 +254,17 @@ pub fn Receiver.announcements(edit self, now: MonotonicTime) -> List<Credit<Id>>
   spec is_repeat = now >= old @next_repeat
 
   claim every credit in result { @is_current(credit) }
-  claim if is_repeat or (old @shared).is_due() { result.has(:shared(@shared.limit())) }
+  claim result.all_distinct(credit => credit)
+  claim result.has(:shared(@shared.limit())) == (is_repeat or (old @shared).is_worth_announcing())
   claim every id, before in old @streams {
-    if (is_repeat and before.is_open) or before.is_due() { result.has(before.credit(id)) }
+    result.has(before.credit(id))
+      == (before.is_open and (is_repeat or before.window.is_worth_announcing()))
+  }
+
+  // A limit counts as announced exactly when it's returned.
+  claim @shared.announced == (old @shared).announced_after(result.has(:shared(@shared.limit())))
+  claim every id, before in old @streams {
+    @streams[id].window.announced == before.window.announced_after(result.has(before.credit(id)))
   }
 
   claim @next_repeat == if is_repeat { now + @repeat_every } else { old @next_repeat }
@@ -253,15 +280,21 @@ pub fn Receiver.announcements(edit self, now: MonotonicTime) -> List<Credit<Id>>
 
   due = replace(edit @due, Set())
   streams = if repeats { @streams.keys() } else { due.into_list() }
-  spec first = credits
+  spec has_shared = not credits.is_empty()
   for at, stream in streams {
     invariant same_counts(@streams, old @streams)
     invariant @shared.buffered == @streams.values().sum(state => state.window.buffered)
     invariant every id, state in @streams { not state.is_due() or streams[at..].has(id) }
     invariant every credit in credits { @is_current(credit) }
-    invariant every credit in first { credits.has(credit) }
+    invariant credits.all_distinct(credit => credit)
+    invariant credits.has(:shared(@shared.limit())) == has_shared
     invariant every id, before in old @streams {
-      if before.is_open and streams[..at].has(id) { credits.has(before.credit(id)) }
+      credits.has(before.credit(id)) == (before.is_open and streams[..at].has(id))
+    }
+
+    invariant every id, before in old @streams {
+      @streams[id].window.announced
+        == before.window.announced_after(before.is_open and streams[..at].has(id))
     }
 
     if edit @streams.get(stream) is some(state) and state.is_open {

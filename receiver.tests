@@ -97,6 +97,26 @@ test "every window is repeated on time, with its latest limit" {
   expect receiver.next_repeat == start + 2s
 }
 
+test "a repeat takes as long as the user asked, and other announcements don't put it off" {
+  start = Clock.monotonic()
+  repeat_every = each(2us, 1_000_000h)
+  var receiver = Receiver<Text>.new(15, repeat_every)
+  expect announced(edit receiver, start) == "shared=15"
+  receiver.open(Opening { stream: "a", serial: 0 }, 10)
+  expect announced(edit receiver, start + repeat_every - 1us) == "a=10"
+  expect announced(edit receiver, MonotonicTime.distant_past()) == ""
+  expect announced(edit receiver, start + repeat_every) == "a=10 shared=15"
+}
+
+test "a full window has nothing to announce" {
+  now = Clock.monotonic()
+  var receiver = receiver_with_streams()
+  _ = receiver.announcements(now)
+  receiver.receive("a", 10)
+  receiver.receive("b", 5)
+  expect announced(edit receiver, now) == ""
+}
+
 test "a closed stream gets no more credit, and is forgotten once it's drained" {
   var receiver = receiver_with_streams()
   receiver.receive("a", 6)

@@ -83,6 +83,8 @@ internal fn Window.close(edit self) {
 // for a fixed part of the size instead would starve every stream while a stuck one fills the rest
 // of the shared window.
 internal fn Window.is_due(self) -> Bool {
+  claim result == @is_worth_announcing()
+
   // A sender that has spent all that it was told of is never left waiting while there's room.
   claim if @announced == @received and @credit() > 0 { result }
 
@@ -97,6 +99,17 @@ internal fn Window.announce(edit self) -> Amount {
 
   @announced = @limit()
   @limit()
+}
+
+// The rule as README.md gives it. What the sender has left includes any data that hasn't arrived.
+internal spec fn Window.is_worth_announcing(self) -> Bool {
+  announced = @announced else return true
+  left = announced - @received
+  @credit() > left and @credit() >= 2 * left
+}
+
+internal spec fn Window.announced_after(self, is_announced: Bool) -> Amount? {
+  if is_announced { @limit() } else { @announced }
 }
 
 // Whether two windows differ in nothing but what was announced.
