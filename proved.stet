@@ -1,9 +1,8 @@
 // This file is only here for its proofs, and the package's users can't import it.
 //
 // A Link joins the real Sender and Receiver by the worst network that's allowed. Its methods are
-// all the things that can happen, in any order. Each preserves the Link's claims, and
-// `deliver_data` and `deliver_control` claim that the receiver never turns away what the sender
-// sent.
+// all the things that can happen, in any order. Each preserves the Link's claims, and those that
+// deliver to the receiver claim that it never turns away what the sender sent.
 
 // A step that panicked would satisfy its claims for nothing.
 must not panic
@@ -171,6 +170,11 @@ pub fn Link.catch_up(edit self, stream: Int) {
 
   claim @sender.shared.limit == @receiver.shared.limit()
 
+  // Whatever has happened, an idle pair has its whole shared window, until its total runs out.
+  claim if @receiver.shared.buffered == 0 and @paths.values().sum(path => path.cost) == 0 {
+    @sender.shared.limit >= min(@sender.shared.sent + @receiver.shared.size, Int.max_value())
+  }
+
   credits = @receiver.announcements(@receiver.next_repeat)
   prove every credit in credits { @is_harmless(credit) }
   for at, credit in credits {
@@ -193,6 +197,17 @@ pub fn Link.deliver_data(edit self, stream: Int, cost: Amount) {
   if not (0 < cost <= path.cost) { return }
   @receiver.receive(stream, cost)
   path.cost -= cost
+}
+
+// Data that costs 0 needs no credit, so it may arrive at any time between an opening and its
+// closing.
+pub fn Link.deliver_empty_data(edit self, stream: Int) {
+  claim succeeds
+
+  path = @paths.get(stream) else return
+  if path.closing is not none or (path.opening is none and @sender.streams.has(stream)) {
+    @receiver.receive(stream, 0)
+  }
 }
 
 // The next opening or closing arrives. Any data that was ahead of a closing has been lost.
