@@ -1,6 +1,6 @@
 // Runs a sender and a receiver over an unreliable network, as a user would, beside a plain model
 // that follows SPEC.md's words and calls nothing of the package's.
-import credit { Closing, Credit, Opening, Receiver, Sender, Shortage }
+import credit { Closing, Credit, Opening, Receiver, Sender, Shortage, Stall, StreamCredit }
 import random
 
 const repeat_every = 1s
@@ -9,11 +9,29 @@ const names: List<Text> = ["a", "b", "c"]
 
 // A window as a heap of tokens. Each is either held by data or out on credit, and a consumed one is
 // thrown away if there are too many.
-data ModelWindow { size: Int = 0, held: Int = 0, free: Int = 0 }
+data ModelWindow {
+  size: Int = 0,
+  held: Int = 0,
+  free: Int = 0,
+
+  // How many were ever put out on credit, and how many of those haven't been announced.
+  granted: Int = 0,
+  untold: Int = 0,
+  is_resized: Bool = false,
+}
+
+fn ModelWindow.top_up(edit self) {
+  while @held + @free < @size {
+    @free += 1
+    @granted += 1
+    @untold += 1
+  }
+}
 
 fn ModelWindow.resize(edit self, size: Int) {
   @size = size
-  while @held + @free < size { @free += 1 }
+  @is_resized = true
+  @top_up()
 }
 
 fn ModelWindow.fill(edit self, cost: Int) {
@@ -25,8 +43,17 @@ fn ModelWindow.fill(edit self, cost: Int) {
 fn ModelWindow.drain(edit self, amount: Int) {
   for _ in 0..amount {
     @held -= 1
-    if @held + @free < @size { @free += 1 }
+    @top_up()
   }
+}
+
+// The limit to announce, if README.md says that it's time to.
+fn ModelWindow.announce(edit self, is_repeat: Bool) -> Int? {
+  would_double = @untold > 0 and @free >= 2 * (@free - @untold)
+  if not (is_repeat or @is_resized or would_double) { return none }
+  @untold = 0
+  @is_resized = false
+  @granted
 }
 
 // What the sender knows of a window.
@@ -44,8 +71,8 @@ data ModelStream {
 
   in_flight: List<Message> = [],
 
-  // The receiver's side.
-  is_open: Bool = false,
+  // The receiver's side. It keeps the opening until the closing arrives.
+  opening: Opening<Text>? = none,
   window: ModelWindow = ModelWindow {},
   lost: Int = 0,
 }
@@ -54,6 +81,7 @@ data World {
   sender: Sender<Text>,
   receiver: Receiver<Text>,
   now: MonotonicTime,
+  last_repeat: MonotonicTime = MonotonicTime.distant_past(),
   credits: List<Credit<Text>> = [],
   streams: Map<Text, ModelStream>,
   allowance: ModelAllowance = ModelAllowance {},
@@ -66,7 +94,7 @@ fn World.new(size: Int) -> World {
     receiver: Receiver.new(size, repeat_every),
     now: Clock.monotonic(),
     streams: Map.of(names, name => (name, ModelStream {})),
-    shared: ModelWindow { size, free: size },
+    shared: ModelWindow { size, free: size, granted: size },
   }
 }
 
@@ -111,6 +139,12 @@ fn World.send(edit self, name: Text, cost: Int) {
   stream.in_flight.push(:payload(cost))
 }
 
+fn World.stop_waiting(edit self, name: Text) {
+  if @streams[name].serial is none { return }
+  @sender.stop_waiting(name)
+  @streams[name].wait = none
+}
+
 // If the receiver refuses anything here, the test fails.
 fn World.deliver(edit self, name: Text, size: Int, loses_data: Bool) {
   edit stream = @streams[name]
@@ -118,7 +152,7 @@ fn World.deliver(edit self, name: Text, size: Int, loses_data: Bool) {
   match stream.in_flight.remove(0) {
     :opening(opening) => {
       @receiver.open(opening, size)
-      stream.is_open = true
+      stream.opening = opening
       stream.window.resize(size)
     }
     :payload(cost) if loses_data => stream.lost += cost
@@ -129,7 +163,7 @@ fn World.deliver(edit self, name: Text, size: Int, loses_data: Bool) {
     }
     :closing(closing) => {
       @receiver.close(closing)
-      stream.is_open = false
+      stream.opening = none
       stream.window = ModelWindow { held: stream.window.held }
       @shared.fill(stream.lost)
       @shared.drain(stream.lost)
@@ -147,9 +181,28 @@ fn World.consume(edit self, name: Text, most: Int) {
 }
 
 fn World.resize(edit self, name: Text, size: Int) {
-  if not @streams[name].is_open { return }
+  if @streams[name].opening is none { return }
   @receiver.resize(name, size)
   @streams[name].window.resize(size)
+}
+
+fn World.announce(edit self) {
+  is_repeat = @now - @last_repeat >= repeat_every
+  if is_repeat { @last_repeat = @now }
+
+  var expected = List<Credit<Text>>()
+  if @shared.announce(is_repeat) is some(limit) { expected.push(:shared(limit)) }
+  for name in names {
+    edit stream = @streams[name]
+    opening = stream.opening else continue
+    if stream.window.announce(is_repeat) is some(limit) {
+      expected.push(:stream(StreamCredit { stream: name, serial: opening.serial, limit }))
+    }
+  }
+
+  messages = @receiver.announcements(@now)
+  expect messages.size == expected.size and expected.all(message => messages.has(message))
+  @credits.append(messages)
 }
 
 fn World.hear(edit self, message: Credit<Text>) {
@@ -164,7 +217,7 @@ fn World.hear(edit self, message: Credit<Text>) {
 
 fn World.step(edit self, edit rng: random.Rng) {
   name = names[rng.below(names.size)]
-  match rng.below(24) {
+  match rng.below(25) {
     0 => @open_or_close(name)
     1..=5 => @send(name, rng.below(6))
     6..=10 => @deliver(name, rng.below(12), rng.below(20) == 0)
@@ -177,34 +230,40 @@ fn World.step(edit self, edit rng: random.Rng) {
     }
     16..=18 => {
       @now += rng.below(1000) * 1ms
-      @credits.append(@receiver.announcements(@now))
+      @announce()
     }
     // Credit is never removed from the network, so any of it can come again, however old.
     19 => if rng.choice(@credits) is some(message) { @hear(message) }
+    20 => @stop_waiting(name)
     else => if rng.choice(@credits.last_items(4)) is some(message) { @hear(message) }
   }
 }
 
 fn World.check(self) {
+  expect @receiver.shared.size == @shared.size
   expect @receiver.shared.buffered == @shared.held
   expect @receiver.shared.room == @shared.held + @shared.free
 
   stalls = @sender.stalls(@now)
   for name, stream in @streams {
     window = @receiver.window(name)
-    expect (window is not none) == (stream.is_open or stream.window.held > 0)
+    expect (window is not none) == (stream.opening is not none or stream.window.held > 0)
+    expect @receiver.is_open(name) == (stream.opening is not none)
+    expect (window?.size else 0) == stream.window.size
     expect (window?.buffered else 0) == stream.window.held
     expect (window?.room else 0) == stream.window.held + stream.window.free
 
     available = stream.serial.map(_ => min(stream.allowance.left(), @allowance.left()))
     expect @sender.available(name) == available
 
-    var blamed = List<Shortage>()
+    var expected = List<Stall<Text>>()
     if stream.wait is some((cost, since)) and @now - since >= stall_after {
-      if @shortage(name, cost) is some(short) { blamed.push(short) }
+      if @shortage(name, cost) is some(short) {
+        expected.push(Stall { stream: name, window: short, cost, waited: @now - since })
+      }
     }
 
-    expect stalls.filter(stall => stall.stream == name).map(stall => stall.window) == blamed
+    expect stalls.filter(stall => stall.stream == name) == expected
   }
 }
 
