@@ -65,25 +65,50 @@ demo/main.stet is a whole program: a print server with a lossy link and a jammed
 
 ## When credit is announced
 A window is announced when it's new or resized, when freed room would at least double the credit that
-the sender has left, and every `repeat_every` regardless. So a send of more than half of the free room
-may have to wait for a repeat. Repeats are shuffled, so that a link which drops the end of every burst
-doesn't always drop the same streams.
+the sender has left, and every `repeat_every` regardless. The receiver takes what's left to be the last
+limit that it announced, less the data that has arrived. So a send of more than half of the free room
+may have to wait for a repeat, and so may any send once credit or data has been lost. Repeats are
+shuffled, so that a link which drops the end of every burst doesn't always drop the same streams.
 
 ## What's proved
-- A buffer never exceeds its room, for a stream or for all together, and room never grows beyond a
-  size that you asked for.
-- The receiver accepts every opening, closing and piece of data from a sender that uses this package,
-  however credit is lost, repeated or reordered, and whatever is resized or reused (proved.stet).
-- An open window's limit never falls. A resize never lowers the room, and consuming lowers it by no
-  more than what was consumed.
-- A send succeeds exactly when both windows have the credit, and a refused one changes nothing.
-- One repeat that gets through brings the sender up to date. The two sides' shared totals differ only
-  by data that hasn't arrived, and closing a stream settles its part.
-- A stream is reported exactly when it has waited long enough and still can't send, with the right
-  window.
-- No call panics, given amounts that aren't negative. An amount from outside can be checked with
-  `Amount.of(n)`.
+- **Room.** A buffer never exceeds its room, for a stream or for all together. An open window's size is
+  the last one that you asked for, and its room never grows beyond that.
+- **An obedient sender.** The receiver accepts every opening, closing and piece of data from a sender
+  that uses this package, however credit is lost, repeated or reordered, and whatever is resized or
+  reused.
+- **Credit is kept.** An open window's limit never falls, on either side. A resize never lowers the
+  room, and consuming lowers it by no more than what was consumed.
+- **Other streams are left alone.** A call about one stream doesn't open or close another, or change
+  its own credit, wait, size, room or buffer.
+- **Sending.** A send succeeds exactly when the stream is open and both windows have the credit. It
+  takes just its cost from each, and a refused one changes nothing.
+- **Closing.** A closed stream keeps room for just what it has buffered. The shared room only falls if
+  a shrink is pending, and then by the data that never arrived, but not below the shared size.
+- **Announcing.** `announcements` gives an open window's current limit, once, in exactly the cases
+  above. Its first call is a repeat, and so is the first that's `repeat_every` or more after the last
+  repeat.
+- **Catching up.** One repeat that gets through brings the sender up to date. The two sides' shared
+  totals differ only by data that hasn't arrived, and closing a stream settles its part. With nothing
+  buffered or yet to arrive, that repeat gives the sender the whole shared window, until the running
+  total reaches the largest Int.
+- **Stalls.** A stream is reported, once, exactly when it has waited `stall_after` and still can't send,
+  with the right window. Only `wait` begins a wait, and its clock runs until that stream sends more than
+  0, closes or calls `stop_waiting`.
+- **Timing.** `stall_after` and `repeat_every` are, and stay, what you gave.
+- **No call panics,** given amounts that aren't negative, and enough memory. An amount from outside can
+  be checked with `Amount.of(n)`.
 
-The proofs are checked for Int identifiers. Other identifiers, data that costs 0, which error a
-refusal gives, the shuffling, and that credit isn't announced too often are only tested. The tests
-include a plain model of both sides, and a run with 200,000 streams.
+## Where the proofs stop
+- Those about both sides together (proved.stet) assume that you carry messages as "What you have to do"
+  says, and don't alter them. The rest hold whatever the other side sends.
+- They're about the package's counts. It's up to you to pass the true costs and time, and to keep
+  calling `announcements` and `stalls`.
+- They're checked for Int identifiers, and for Text in the calls that the demo makes. They rely on the
+  claims of Stet's own libraries.
+
+## What's only tested or checked
+Other identifiers, which error a refusal gives, the shuffling, messages as JSON and speed are only
+tested. The tests include a plain model of both sides, and a run with 200,000 streams. A script checks
+that the proof run refuses a false loop invariant in `announcements`.
+
+That an amount isn't negative is checked at run time, where you pass it in, unless your code proves it.
