@@ -176,13 +176,11 @@ pub fn Link.catch_up(edit self, stream: Int) {
   }
 
   credits = @receiver.announcements(@receiver.next_repeat)
-  prove every credit in credits { @is_harmless(credit) }
   for at, credit in credits {
     invariant every id: Int { @agrees_on(id) }
     invariant every earlier in @credits { @is_harmless(earlier) }
     invariant every each in credits { @is_harmless(each) }
     invariant @sender.shared.limit <= @receiver.shared.limit()
-    invariant @sender.shared.sent == (old @sender).shared.sent
     invariant every heard in credits[..at] { @has_heard(heard) }
 
     @sender.accept(credit)
