@@ -111,4 +111,4 @@ Other identifiers, which error a refusal gives, the shuffling, messages as JSON 
 tested. The tests include a plain model of both sides, and a run with 200,000 streams. A script checks
 that the proof run refuses a false loop invariant in `announcements`.
 
-That an amount isn't negative is checked at run time, where you pass it in, unless your code proves it.
+Amounts are checked at run time, where you pass them in, and a negative one panics.
