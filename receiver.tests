@@ -130,6 +130,15 @@ test "a closed stream gets no more credit, and is forgotten once it's drained" {
   expect receiver.window("a") is none and receiver.shared.credit() == 15
 }
 
+test "a closed stream's last message can be consumed even if it costs 0" {
+  var receiver = receiver_with_streams()
+  first = each(0, 5)
+  for cost in [first, 0] { receiver.receive("a", cost) }
+  receiver.close(Closing { stream: "a", serial: 0, total: first })
+  for cost in [first, 0] { receiver.consume("a", cost) }
+  expect receiver.window("a") is none and receiver.shared.credit() == 15
+}
+
 test "closing frees the shared credit of data that never arrived" {
   var receiver = receiver_with_streams()
   receiver.close(Closing { stream: "a", serial: 0, total: 9 })
