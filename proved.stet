@@ -2,7 +2,8 @@
 //
 // A Link joins the real Sender and Receiver by the worst network that's allowed. Its methods are
 // all the things that can happen, in any order. Each preserves the Link's claims, and those that
-// deliver to the receiver claim that it never turns away what the sender sent.
+// deliver to the receiver claim that it never turns away what the sender sent. Whatever it accepts
+// can be consumed.
 
 // A step that panicked would satisfy its claims for nothing.
 must not panic
@@ -29,12 +30,20 @@ pub type Link {
 
   // All that was ever announced. Any of it may arrive at any time, as often as it likes, or never.
   credits: List<Credit<Int>>,
+
+  // What's really in the user's buffer, for each identifier that any data has arrived for.
+  buffers: Map<Int, Amount>,
 }
   // No shared credit goes missing, and the sender never has more than was granted.
   claim @sender.shared.sent == @receiver.shared.received + @paths.values().sum(path => path.cost)
   claim @sender.shared.limit <= @receiver.shared.limit()
   claim every id: Int { @agrees_on(id) }
   claim every credit in @credits { @is_harmless(credit) }
+
+  // The receiver's count, which never exceeds its room, is of just what the buffer holds.
+  claim every id: Int {
+    (@receiver.window(id)?.buffered else 0) == (@buffers.get(id) else 0)
+  }
 
 // Whether the two sides' accounts of a stream differ by just what's on its way.
 spec fn Link.agrees_on(self, id: Int) -> Bool {
@@ -107,6 +116,7 @@ pub fn Link.new(shared_size: Amount, repeat_every: Duration, stall_after: Durati
     receiver: Receiver.new(shared_size, repeat_every),
     paths: Map(),
     credits: [],
+    buffers: Map(),
   }
 }
 
@@ -137,8 +147,14 @@ pub fn Link.stop_waiting(edit self, stream: Int) {
   @sender.stop_waiting(stream) catch _ {}
 }
 
+// Any part of what has arrived leaves the buffer, whether or not its stream is still open.
 pub fn Link.consume(edit self, stream: Int, amount: Amount) {
-  @receiver.consume(stream, amount) catch _ {}
+  claim succeeds
+
+  edit buffer = @buffers.get(stream) else return
+  if amount > buffer { return }
+  @receiver.consume(stream, amount)
+  buffer -= amount
 }
 
 pub fn Link.resize(edit self, stream: Int, size: Amount) {
@@ -195,6 +211,7 @@ pub fn Link.deliver_data(edit self, stream: Int, cost: Amount) {
   if not (0 < cost <= path.cost) { return }
   @receiver.receive(stream, cost)
   path.cost -= cost
+  @buffers.get_or_insert(stream, 0) += cost
 }
 
 // Data that costs 0 needs no credit, so it may arrive at any time between an opening and its
@@ -205,6 +222,7 @@ pub fn Link.deliver_empty_data(edit self, stream: Int) {
   path = @paths.get(stream) else return
   if path.closing is not none or (path.opening is none and @sender.streams.has(stream)) {
     @receiver.receive(stream, 0)
+    _ = @buffers.get_or_insert(stream, 0)
   }
 }
 

@@ -75,6 +75,9 @@ data ModelStream {
   opening: Opening<Text>? = none,
   window: ModelWindow = ModelWindow {},
   lost: Int = 0,
+
+  // What's left of each message in the buffer, oldest first.
+  buffer: List<Int> = [],
 }
 
 data World {
@@ -158,6 +161,7 @@ fn World.deliver(edit self, name: Text, size: Int, loses_data: Bool) {
     :payload(cost) if loses_data => stream.lost += cost
     :payload(cost) => {
       @receiver.receive(name, cost)
+      stream.buffer.push(cost)
       stream.window.fill(cost)
       @shared.fill(cost)
     }
@@ -172,11 +176,21 @@ fn World.deliver(edit self, name: Text, size: Int, loses_data: Bool) {
   }
 }
 
-fn World.consume(edit self, name: Text, most: Int) {
-  amount = min(most, @streams[name].window.held)
-  if amount == 0 { return }
+// Consumes the oldest messages in one call, and the last of them perhaps only in part.
+fn World.consume(edit self, name: Text, messages: Int, most: Int) {
+  edit stream = @streams[name]
+  if stream.buffer.is_empty() { return }
+
+  var amount = 0
+  for _ in 0..min(messages, stream.buffer.size) {
+    part = min(stream.buffer[0], most - amount)
+    amount += part
+    stream.buffer[0] -= part
+    if stream.buffer[0] == 0 { _ = stream.buffer.remove(0) }
+  }
+
   @receiver.consume(name, amount)
-  @streams[name].window.drain(amount)
+  stream.window.drain(amount)
   @shared.drain(amount)
 }
 
@@ -221,7 +235,7 @@ fn World.step(edit self, edit rng: random.Rng) {
     0 => @open_or_close(name)
     1..=5 => @send(name, rng.below(6))
     6..=10 => @deliver(name, rng.below(12), rng.below(20) == 0)
-    11..=13 => @consume(name, rng.below(8))
+    11..=13 => @consume(name, 1 + rng.below(4), rng.below(8))
     14 => @resize(name, rng.below(12))
     15 => {
       size = rng.below(20)
@@ -272,7 +286,7 @@ fn World.settle(edit self) {
   for name in names {
     if @streams[name].serial is not none { @open_or_close(name) }
     while not @streams[name].in_flight.is_empty() { @deliver(name, 5, false) }
-    @consume(name, Int.max_value())
+    while not @streams[name].buffer.is_empty() { @consume(name, 1, Int.max_value()) }
   }
 
   for message in @receiver.announcements(@now + repeat_every) { @hear(message) }
