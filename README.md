@@ -45,7 +45,7 @@ demo/main.stet is a whole program: a print server with a lossy link and a jammed
 |-|-|
 | `open(opening, size)`, `close(closing)` | Take in the sender's messages. A closed stream's data can still be consumed. |
 | `receive(stream, cost)` | Counts data that has arrived, or fails if the sender had no credit for it. |
-| `consume(stream, amount)` | Counts data that has left the buffer. |
+| `consume(stream, amount)` | Counts data that has left the buffer. An amount of 0 always succeeds. |
 | `resize(stream, size)`, `resize_shared(size)` | A window grows at once, and shrinks as data is consumed. |
 | `announcements(now)` | The `Credit` messages to carry now. Call it after changes, and at `next_repeat`. |
 | `window(stream)`, `shared` | A window's `size`, its `room` (the most it may have to hold) and what's `buffered`. |
@@ -76,6 +76,8 @@ shuffled, so that a link which drops the end of every burst doesn't always drop 
 - **An obedient sender.** The receiver accepts every opening, closing and piece of data from a sender
   that uses this package, however credit is lost, repeated or reordered, and whatever is resized or
   reused.
+- **Consuming.** The receiver counts as buffered just what has arrived and hasn't been consumed. Any
+  part of that can be consumed, even after its stream has closed, and no more.
 - **Credit is kept.** An open window's limit never falls, on either side. A resize never lowers the
   room, and consuming lowers it by no more than what was consumed.
 - **Other streams are left alone.** A call about one stream doesn't open or close another, or change

@@ -28,7 +28,7 @@ ReceiverError is Shown {
   }
 }
 
-// A closed stream is kept until its buffered data has been consumed.
+// A closed stream is kept for as long as its buffered data takes up any room.
 internal data Stream { serial: Serial, window: Window, is_open: Bool = true }
 
 fn Stream.is_due(self) -> Bool { @is_open and @window.is_due() }
@@ -199,7 +199,7 @@ fn check_credit(cost: Amount, stream: Window, shared: Window) fails ReceiverErro
 
 // Counts data that has left the buffer, whether it was used or thrown away.
 pub fn Receiver.consume(edit self, stream: Id, amount: Amount) fails ReceiverError {
-  claim succeeds == ((old self).window(stream) is some(before) and amount <= before.buffered)
+  claim succeeds == (amount <= (old self).buffered(stream))
   claim if fails { identical(self, old self) }
   claim if succeeds { @buffered_moved_by(-amount, stream, old self) }
   claim @same_other_streams(stream, old self)
@@ -210,6 +210,9 @@ pub fn Receiver.consume(edit self, stream: Id, amount: Amount) fails ReceiverErr
         == if id == stream { max(before.size, before.room - amount) } else { before.room }
     }
   }
+
+  // Data that costs 0 may still be in the buffer after its stream has been forgotten.
+  if amount == 0 { return }
 
   edit state = @streams.get(stream) else fail :not_open
   if amount > state.window.buffered { fail :not_buffered }
