@@ -82,6 +82,7 @@ shuffled, so that a link which drops the end of every burst doesn't always drop 
   room, and consuming lowers it by no more than what was consumed.
 - **Other streams are left alone.** A call about one stream doesn't open or close another, or change
   its own credit, wait, size, room or buffer.
+- **Opening.** A sender can open any identifier that isn't open, 2^63 - 1 times in its life.
 - **Sending.** A send succeeds exactly when the stream is open and both windows have the credit. It
   takes just its cost from each, and a refused one changes nothing.
 - **Closing.** A closed stream keeps room for just what it has buffered. The shared room only falls if

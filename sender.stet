@@ -53,6 +53,7 @@ pub type Sender<Id: Key + Copy + Owned> {
   }
 
   claim every pub method { @stall_after == old @stall_after }
+  claim every pub method except [open] { @next_serial == old @next_serial }
 
   // A wait begins with `wait`, and no other call moves its clock.
   claim every pub method except [wait] {
@@ -63,16 +64,17 @@ pub type Sender<Id: Key + Copy + Owned> {
 // the receiver's `repeat_every`, or one lost announcement will look like a stall.
 pub fn Sender.new(stall_after: Duration) -> Sender<Id> {
   claim result.shared.limit == 0 and result.streams.is_empty()
-  claim result.stall_after == stall_after
+  claim result.stall_after == stall_after and result.next_serial == 0
 
   Sender { shared: Allowance {}, streams: Map(), next_serial: 0, stall_after }
 }
 
 // Opens a stream, and returns the message that has to reach the receiver ahead of its data.
 pub fn Sender.open(edit self, stream: Id) -> Opening<Id> fails SenderError {
-  claim fails == ((old @streams).has(stream) or old @next_serial == max_total)
+  claim fails == ((old @streams).has(stream) or old @next_serial == Int.max_value())
   claim if fails { identical(self, old self) }
   claim if succeeds { @available(stream) == 0 and @wait_of(stream) is none }
+  claim if succeeds { @next_serial == old @next_serial + 1 }
   claim @shared == old @shared and @same_other_streams(stream, old self)
 
   if @streams.has(stream) { fail :already_open }
