@@ -97,6 +97,8 @@ shuffled, so that a link which drops the end of every burst doesn't always drop 
 - **Stalls.** A stream is reported, once, exactly when it has waited `stall_after` and still can't send,
   with the right window. Only `wait` begins a wait, and its clock runs until that stream sends more than
   0, closes or calls `stop_waiting`.
+- **Errors.** Each refusal gives the error for its cause. A send that's short of credit names the right
+  window, and fails with `exhausted` exactly when the shared total would pass the largest Int.
 - **Timing.** `stall_after` and `repeat_every` are, and stay, what you gave.
 - **No call panics,** given amounts that aren't negative, and enough memory. An amount from outside can
   be checked with `Amount.of(n)`.
@@ -110,8 +112,8 @@ shuffled, so that a link which drops the end of every burst doesn't always drop 
   claims of Stet's own libraries.
 
 ## What's only tested or checked
-Other identifiers, which error a refusal gives, the shuffling, messages as JSON and speed are only
-tested. The tests include a plain model of both sides, and a run with 200,000 streams. A script checks
-that the proof run refuses a false loop invariant in `announcements`.
+Other identifiers, the shuffling, messages as JSON and speed are only tested. The tests include a plain
+model of both sides, and a run with 200,000 streams. A script checks that the proof run refuses a false
+loop invariant in `announcements`.
 
 Amounts are checked at run time, where you pass them in, and a negative one panics.

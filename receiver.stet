@@ -119,7 +119,7 @@ pub fn Receiver.is_open(self, stream: Id) -> Bool {
 // Gives a window to a stream that the sender has opened. If an earlier stream with this identifier
 // still has data buffered, that counts against the new window.
 pub fn Receiver.open(edit self, opening: Opening<Id>, size: Amount) fails ReceiverError {
-  claim fails == (old self).is_open(opening.stream)
+  claim if (old self).is_open(opening.stream) { fails :already_open } else { succeeds }
   claim if fails { identical(self, old self) }
   claim @buffered_moved_by(0, opening.stream, old self)
   claim @shared == old @shared and @same_other_streams(opening.stream, old self)
@@ -142,11 +142,15 @@ pub fn Receiver.open(edit self, opening: Opening<Id>, size: Amount) fails Receiv
 pub fn Receiver.close(edit self, closing: Closing<Id>) fails ReceiverError {
   spec never_arrived = closing.total - ((old self).window(closing.stream)?.received else 0)
 
-  claim succeeds
-    == ((old @streams).get(closing.stream) is some(before)
-      and before.is_open
-      and before.serial == closing.serial
-      and 0 <= never_arrived <= min(before.window.credit(), (old @shared).credit()))
+  claim match (old @streams).get(closing.stream) {
+    none => fails :not_open
+    some(before) if not before.is_open or before.serial != closing.serial => fails :not_open
+    some(_) if never_arrived < 0 => fails :total_too_low
+    some(before) if never_arrived > before.window.credit() => fails :stream_overrun
+    some(_) if never_arrived > (old @shared).credit() => fails :shared_overrun
+    some(_) => succeeds
+  }
+
   claim if fails { identical(self, old self) }
   claim if succeeds { not @is_open(closing.stream) }
   claim @buffered_moved_by(0, closing.stream, old self)
@@ -175,11 +179,14 @@ pub fn Receiver.close(edit self, closing: Closing<Id>) fails ReceiverError {
 
 // Counts data that has arrived. Buffer it only if this succeeds.
 pub fn Receiver.receive(edit self, stream: Id, cost: Amount) fails ReceiverError {
-  claim succeeds
-    == ((old self).window(stream) is some(before)
-      and (old self).is_open(stream)
-      and cost <= before.credit()
-      and cost <= (old @shared).credit())
+  claim match (old self).window(stream) {
+    none => fails :not_open
+    some(_) if not (old self).is_open(stream) => fails :not_open
+    some(before) if cost > before.credit() => fails :stream_overrun
+    some(_) if cost > (old @shared).credit() => fails :shared_overrun
+    some(_) => succeeds
+  }
+
   claim if fails { identical(self, old self) }
   claim if succeeds { @buffered_moved_by(cost, stream, old self) }
   claim @same_room(old self) and @same_other_streams(stream, old self)
@@ -200,6 +207,10 @@ fn check_credit(cost: Amount, stream: Window, shared: Window) fails ReceiverErro
 // Counts data that has left the buffer, whether it was used or thrown away.
 pub fn Receiver.consume(edit self, stream: Id, amount: Amount) fails ReceiverError {
   claim succeeds == (amount <= (old self).buffered(stream))
+  claim if fails {
+    if (old self).window(stream) is none { fails :not_open } else { fails :not_buffered }
+  }
+
   claim if fails { identical(self, old self) }
   claim if succeeds { @buffered_moved_by(-amount, stream, old self) }
   claim @same_other_streams(stream, old self)
@@ -225,7 +236,7 @@ pub fn Receiver.consume(edit self, stream: Id, amount: Amount) fails ReceiverErr
 // A window grows at once, but shrinks only as data is consumed. A size of 0 pauses the stream once
 // its credit is spent.
 pub fn Receiver.resize(edit self, stream: Id, size: Amount) fails ReceiverError {
-  claim succeeds == (old self).is_open(stream)
+  claim if (old self).is_open(stream) { succeeds } else { fails :not_open }
   claim if fails { identical(self, old self) }
   claim @buffered_moved_by(0, stream, old self)
   claim @shared == old @shared and @same_other_streams(stream, old self)

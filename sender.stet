@@ -72,6 +72,7 @@ pub fn Sender.new(stall_after: Duration) -> Sender<Id> {
 // Opens a stream, and returns the message that has to reach the receiver ahead of its data.
 pub fn Sender.open(edit self, stream: Id) -> Opening<Id> fails SenderError {
   claim fails == ((old @streams).has(stream) or old @next_serial == Int.max_value())
+  claim if (old @streams).has(stream) { fails :already_open } else { succeeds or fails :exhausted }
   claim if fails { identical(self, old self) }
   claim if succeeds { @available(stream) == 0 and @wait_of(stream) is none }
   claim if succeeds { @next_serial == old @next_serial + 1 }
@@ -87,7 +88,7 @@ pub fn Sender.open(edit self, stream: Id) -> Opening<Id> fails SenderError {
 // Closes a stream and gives up its unspent credit. Returns the message that has to reach the
 // receiver after the stream's data. The identifier can be opened again at once.
 pub fn Sender.close(edit self, stream: Id) -> Closing<Id> fails SenderError {
-  claim succeeds == (old @streams).has(stream)
+  claim if (old @streams).has(stream) { succeeds } else { fails :not_open }
   claim if succeeds { @available(stream) is none } else { identical(self, old self) }
   claim @shared == old @shared and @same_other_streams(stream, old self)
 
@@ -156,6 +157,14 @@ pub fn Sender.send(edit self, stream: Id, cost: Amount) fails SenderError {
     @available(stream) == ((old self).available(stream) else 0) - cost
   }
 
+  // The caller is told to wait for credit only if more can come, and told which window lacks it.
+  claim match (old self).allowance_of(stream) {
+    none => fails :not_open
+    some(_) if old @shared.sent + cost > Int.max_value() => fails :exhausted
+    some(own) =>
+      succeeds or (fails :no_credit(window) and window == shortage(cost, own, old @shared))
+  }
+
   // Each window is charged exactly the cost, and no other stream's own credit is touched.
   claim if succeeds {
     @shared.has_spent(cost, old @shared)
@@ -180,7 +189,7 @@ pub fn Sender.send(edit self, stream: Id, cost: Amount) fails SenderError {
 // Says that a stream is waiting to send `cost`. The wait lasts until the stream sends anything,
 // stops waiting or closes. Calling this again changes the cost, but doesn't restart the clock.
 pub fn Sender.wait(edit self, stream: Id, cost: Amount, now: MonotonicTime) fails SenderError {
-  claim succeeds == (old @streams).has(stream)
+  claim if (old @streams).has(stream) { succeeds } else { fails :not_open }
   claim if fails { identical(self, old self) }
   claim @same_credit(old self) and @same_other_streams(stream, old self)
   claim if succeeds {
@@ -193,7 +202,7 @@ pub fn Sender.wait(edit self, stream: Id, cost: Amount, now: MonotonicTime) fail
 
 // Says that a stream no longer has anything to send.
 pub fn Sender.stop_waiting(edit self, stream: Id) fails SenderError {
-  claim succeeds == (old @streams).has(stream)
+  claim if (old @streams).has(stream) { succeeds } else { fails :not_open }
   claim if fails { identical(self, old self) }
   claim @same_credit(old self) and @same_other_streams(stream, old self)
   claim @wait_of(stream) is none
