@@ -18,8 +18,10 @@
 ## Other rules that a user would notice
 - Closing is the one way that room falls without data being consumed: the sender gives up the
   stream's unspent credit, and data that never arrived counts as consumed in the shared window.
-- Only the sender opens and closes streams. A receiver declines one by ignoring its opening, so that
-  it never gets credit, and pauses one by resizing it to 0.
+- Only the sender opens and closes streams. A receiver declines one by opening it with a size of 0, and
+  pauses one, once its credit is spent, by resizing it to 0.
+- A receiver that ignores an opening keeps nothing for that stream, which never gets credit. Its
+  closing, and any data that costs 0, then fail with `not_open` and change nothing.
 - Credit is granted as soon as there's room, even before it's announced. So growing a window can't be
   undone by shrinking it straight away.
 - What a closed stream left in the buffer counts against the next stream with its identifier.

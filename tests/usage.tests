@@ -49,3 +49,26 @@ test "a negative limit is refused as it's read" {
   expect json.decode<Frame>(`{"granted":{"shared":1}}`) == :granted(:shared(1))
   expect json.decode<Frame>(`{"granted":{"shared":-1}}`) fails _
 }
+
+test "a stream that's declined with a size of 0 gets no credit, and nothing of it is refused" {
+  var sender = Sender<Text>.new(5s), receiver = Receiver<Text>.new(100, 1s)
+  receiver.open(sender.open("spam"), size: 0)
+  for message in receiver.announcements(Clock.monotonic()) { sender.accept(message) }
+  expect sender.available("spam") == 0
+
+  sender.send("spam", 0)
+  receiver.receive("spam", 0)
+  receiver.close(sender.close("spam"))
+  expect receiver.window("spam") is none and receiver.shared.credit() == 100
+}
+
+test "a stream whose opening is ignored gets no credit, and its closing is refused harmlessly" {
+  var sender = Sender<Text>.new(5s), receiver = Receiver<Text>.new(100, 1s)
+  _ = sender.open("spam")
+  for message in receiver.announcements(Clock.monotonic()) { sender.accept(message) }
+  expect sender.available("spam") == 0
+
+  expect receiver.receive("spam", 0) fails :not_open
+  expect receiver.close(sender.close("spam")) fails :not_open
+  expect receiver.window("spam") is none and receiver.shared.limit() == 100
+}
