@@ -1,5 +1,5 @@
 // What a user of the package writes.
-import credit { Closing, Credit, Opening, Receiver, Sender }
+import credit { Closing, Credit, Opening, Receiver, Sender, StreamCredit }
 import json { Json }
 
 test "the example in README.md" {
@@ -48,6 +48,21 @@ test "a record can identify a stream, and messages can travel as JSON" {
 test "a negative limit is refused as it's read" {
   expect json.decode<Frame>(`{"granted":{"shared":1}}`) == :granted(:shared(1))
   expect json.decode<Frame>(`{"granted":{"shared":-1}}`) fails _
+}
+
+test "a negative serial, stream limit or total is refused as it's read" {
+  stream = Connection { host: "example.org", port: 443 }
+  frame: Frame = each(
+    Frame.opening(Opening { stream, serial: 7 }),
+    Frame.granted(:stream(StreamCredit { stream, serial: 7, limit: 0 })),
+    Frame.granted(:stream(StreamCredit { stream, serial: 0, limit: 7 })),
+    Frame.closing(Closing { stream, serial: 7, total: 0 }),
+    Frame.closing(Closing { stream, serial: 0, total: 7 }),
+  )
+
+  text = json.encode(frame)
+  expect json.decode<Frame>(text) == frame
+  expect json.decode<Frame>(text.replace("7", "-7")) fails _
 }
 
 test "a stream that's declined with a size of 0 gets no credit, and nothing of it is refused" {
