@@ -1,5 +1,19 @@
 # Notes
 
+## Open questions
+- **Should a small send end the wait for a larger one?** It does now, which suits a stream that splits
+  its data. But a stream that waits to send 20 through a window of 10, and sends a keepalive of 1 more
+  often than `stall_after`, is never reported. The alternative is for a wait to last until its whole
+  cost has been sent.
+- **Should the shared limit lead each repeat?** It's now shuffled in with the streams' limits, though
+  every stream depends on it. With 10,000 streams, and a link that carries the first 256 messages of a
+  burst, about one repeat in 40 delivers it. The alternative is to put it first as well, so that a repeat
+  gives it twice.
+- **Should a shrink take back credit that was never announced?** It doesn't now, so pausing a stream
+  can raise what it may send: with a window of 100, after 40 are sent and consumed, resizing to 0 takes
+  the sender from 60 to 100. The alternative is to count only announced credit as granted, so that room
+  could fall with nothing consumed.
+
 ## Rules that must always hold
 1. My buffer never holds more than the room I set aside, for one stream or for all of them together.
 2. If my sender obeys, nothing it sends is turned away, however credit is lost, repeated or

@@ -49,6 +49,7 @@ demo/main.stet is a whole program: a print server with a lossy link and a jammed
 | `resize(stream, size)`, `resize_shared(size)` | A window grows at once, and shrinks as data is consumed. |
 | `announcements(now)` | The `Credit` messages to carry now. Call it after changes, and at `next_repeat`. |
 | `window(stream)`, `shared` | A window's `size`, its `room` (the most it may have to hold) and what's `buffered`. |
+| `is_open(stream)` | Whether a stream's opening has arrived and its closing hasn't. |
 
 `stalls` and a repeat look at every stream. The rest take constant time for each stream involved.
 
@@ -59,7 +60,7 @@ demo/main.stet is a whole program: a print server with a lossy link and a jammed
 - **Let some credit through,** in any order, and only to the sender that it's meant for. If either
   side restarts, make a new pair, and drop the old pair's messages.
 - **Keep each send within its windows' sizes,** or split it by `available`. A larger one never fits,
-  and shows up as a stall.
+  and waiting for it shows up as a stall, unless smaller sends on that stream keep ending the wait.
 - **Share out the shared window.** Whichever stream sends first gets the credit, and one that isn't
   being consumed can hold up to its own size of it.
 
