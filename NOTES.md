@@ -7,8 +7,8 @@
   cost has been sent.
 - **Should the shared limit lead each repeat?** It's now shuffled in with the streams' limits, though
   every stream depends on it. With 10,000 streams, and a link that carries the first 256 messages of a
-  burst, about one repeat in 40 delivers it. The alternative is to put it first as well, so that a repeat
-  gives it twice.
+  burst, about one repeat in 40 delivers it. The alternative is to put it first as well, so that a
+  repeat gives it twice.
 - **Should a shrink take back credit that was never announced?** It doesn't now, so pausing a stream
   can raise what it may send: with a window of 100, after 40 are sent and consumed, resizing to 0 takes
   the sender from 60 to 100. The alternative is to count only announced credit as granted, so that room

@@ -98,8 +98,9 @@ shuffled, so that a link which drops the end of every burst doesn't always drop 
 - **Stalls.** A stream is reported, once, exactly when it has waited `stall_after` and still can't send,
   with the right window. Only `wait` begins a wait, and its clock runs until that stream sends more than
   0, closes or calls `stop_waiting`.
-- **Errors.** Each refusal gives the error for its cause. A send that's short of credit names the right
-  window, and fails with `exhausted` exactly when the shared total would pass the largest Int.
+- **Errors.** Each refusal gives the error for its cause. A refused send on an open stream is
+  `exhausted` if the shared total would pass the largest Int, and otherwise names the window that's
+  short.
 - **Timing.** `stall_after` and `repeat_every` are, and stay, what you gave.
 - **No call panics,** given amounts that aren't negative, and enough memory. An amount from outside can
   be checked with `Amount.of(n)`.
