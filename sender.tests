@@ -179,3 +179,61 @@ test "a stall takes as long as the user asked, however short or long that is" {
   expect stalled(sender, start + stall_after - 1us) == ""
   expect stalled(sender, start + stall_after) == "a:both"
 }
+
+// A stream "a" that has a limit of 10 and has sent nothing, under a shared limit of 100.
+fn sender_with_one_stream() -> Sender<Text> {
+  var sender = Sender<Text>.new(5s)
+  sender.accept(credit_for(sender.open("a"), 10))
+  sender.accept(:shared(100))
+  sender
+}
+
+fn raise_limit(edit sender: Sender<Text>, limit: Amount) {
+  sender.accept(credit_for(Opening { stream: "a", serial: 0 }, limit))
+}
+
+fn stall_of(cost: Amount, waited: Duration) -> Stall<Text> {
+  Stall { stream: "a", window: :stream, cost, waited }
+}
+
+test "keepalives don't hide a send that never fits" {
+  start = Clock.monotonic()
+  var sender = sender_with_one_stream()
+  for second in 0..=600 {
+    waited = second * 1s
+    sender.wait("a", 20, start + waited)
+
+    // Each keepalive is consumed at once, so the window of 10 is soon free again.
+    if second % 4 == 0 {
+      sender.send("a", 1)
+      limit = 11 + second / 4
+      raise_limit(edit sender, limit)
+      sender.accept(:shared(90 + limit))
+    }
+
+    expect sender.stalls(start + waited) == if second < 5 { [] } else { [stall_of(20, waited)] }
+  }
+}
+
+test "a smaller send leaves a wait's cost and clock alone" {
+  start = Clock.monotonic()
+  var sender = sender_with_one_stream()
+  sender.wait("a", 20, start)
+  sender.send("a", 1)
+  sender.wait("a", 20, start + 4s)
+  expect sender.stalls(start + 4999ms).is_empty()
+  expect sender.stalls(start + 5s) == [stall_of(20, 5s)]
+  sender.send("a", 1)
+  expect sender.stalls(start + 9s) == [stall_of(20, 9s)]
+}
+
+test "smaller sends don't add up to end a wait" {
+  start = Clock.monotonic()
+  var sender = sender_with_one_stream()
+  sender.wait("a", 20, start)
+  raise_limit(edit sender, 60)
+  for _ in 0..2 { sender.send("a", 19) }
+  expect sender.available("a") == 22 and sender.stalls(start + 5s).is_empty()
+  sender.send("a", 19)
+  expect sender.stalls(start + 6s) == [stall_of(20, 6s)]
+}
