@@ -60,6 +60,14 @@ pub type Sender<Id: Key + Copy + Owned> {
     every id, after in @streams { after.wait is none or after.wait == (old self).wait_of(id) }
   }
 
+  // Nothing hides a stall. A stream that can't send what it's waiting for keeps its wait, cost and
+  // clock alike, until the user changes that wait or gives it up.
+  claim every pub method except [wait, stop_waiting, close] {
+    every id, before in old @streams {
+      if (old self).is_blocked(id) { @wait_of(id) == before.wait }
+    }
+  }
+
 // A new sender has no credit until it hears from the receiver. Make `stall_after` a few times
 // the receiver's `repeat_every`, or one lost announcement will look like a stall.
 pub fn Sender.new(stall_after: Duration) -> Sender<Id> {
@@ -272,9 +280,10 @@ spec fn Sender.same_other_streams(self, stream: Id, before: Sender<Id>) -> Bool 
 
 spec fn Sender.wait_of(self, stream: Id) -> Wait? { (try @streams.get(stream)).wait }
 
+spec fn Sender.is_blocked(self, stream: Id) -> Bool {
+  @wait_of(stream) is some(wait) and @available(stream) is some(most) and most < wait.cost
+}
+
 spec fn Sender.is_stalled(self, stream: Id, now: MonotonicTime) -> Bool {
-  @wait_of(stream) is some(wait)
-    and now - wait.since >= @stall_after
-    and @available(stream) is some(most)
-    and most < wait.cost
+  @is_blocked(stream) and @wait_of(stream) is some(wait) and now - wait.since >= @stall_after
 }

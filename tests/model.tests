@@ -138,7 +138,7 @@ fn World.send(edit self, name: Text, cost: Int) {
   @sender.send(name, cost)
   stream.allowance.sent += cost
   @allowance.sent += cost
-  if cost > 0 { stream.wait = none }
+  if stream.wait is some((wanted, _)) and cost >= max(wanted, 1) { stream.wait = none }
   stream.in_flight.push(:payload(cost))
 }
 
