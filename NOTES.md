@@ -1,10 +1,6 @@
 # Notes
 
 ## Open questions
-- **Should a small send end the wait for a larger one?** It does now, which suits a stream that splits
-  its data. But a stream that waits to send 20 through a window of 10, and sends a keepalive of 1 more
-  often than `stall_after`, is never reported. The alternative is for a wait to last until its whole
-  cost has been sent.
 - **Should the shared limit lead each repeat?** It's now shuffled in with the streams' limits, though
   every stream depends on it. With 10,000 streams, and a link that carries the first 256 messages of a
   burst, about one repeat in 40 delivers it. The alternative is to put it first as well, so that a
@@ -22,8 +18,8 @@
 4. A refused send changes nothing.
 5. Credit never goes missing for good. The next announcement makes up for a lost one, and a closed
    stream gives back all that it held.
-6. I'm told of a stall exactly when a stream has waited too long and still can't send, and told
-   which window is to blame.
+6. I'm told of a stall exactly when a stream has waited too long and still can't send what it's
+   waiting for, whatever smaller sends it has made, and told which window is to blame.
 7. A wait begins when I call `wait`, and in no other way. A refused send doesn't start the stall
    clock, so a stream for which I never call it is never reported.
 8. I carry a stream's opening, data and closing in order, and at most once. Only credit may be
@@ -39,8 +35,10 @@
 - Credit is granted as soon as there's room, even before it's announced. So growing a window can't be
   undone by shrinking it straight away.
 - What a closed stream left in the buffer counts against the next stream with its identifier.
-- A send that costs 0 needs no credit, and doesn't end a wait. Any other send does, even a smaller
-  one than was waited for. Credit arriving doesn't, since another stream may spend it first.
+- A send ends a wait only if that one send costs at least as much as the stream's latest `wait`. A
+  smaller one leaves the wait's cost and clock as they were, and smaller sends don't add up.
+- A send that costs 0 needs no credit, and never ends a wait, even a wait for 0. Nor does credit
+  arriving, since another stream may spend it first.
 - A stall is reported by every call of `stalls` for as long as it lasts.
 - Totals never wrap. A pair carries at most 2^63 - 1 units in its life, and a send that would pass
   that fails with `exhausted`.

@@ -38,8 +38,8 @@ demo/main.stet is a whole program: a print server with a lossy link and a jammed
 | `accept(credit)` | Takes in a `Credit` from the receiver. |
 | `available(stream)` | The most that the stream can send now. |
 | `send(stream, cost)` | Spends credit, or fails with the window that's short: `:stream`, `:shared` or `:both`. |
-| `wait(stream, cost, now)` | Starts the stall clock, which runs until the stream sends, closes or calls `stop_waiting(stream)`. |
-| `stalls(now)` | The streams that have waited `stall_after` and still can't send, each with the window responsible. |
+| `wait(stream, cost, now)` | Starts the stall clock, which runs until the stream sends at least `cost` in one send, closes or calls `stop_waiting(stream)`. Calling it again changes the cost and keeps the clock. |
+| `stalls(now)` | The streams that have waited `stall_after` and still can't send what they're waiting for, each with the window responsible. |
 
 | Receiver | |
 |-|-|
@@ -60,7 +60,12 @@ demo/main.stet is a whole program: a print server with a lossy link and a jammed
 - **Let some credit through,** in any order, and only to the sender that it's meant for. If either
   side restarts, make a new pair, and drop the old pair's messages.
 - **Keep each send within its windows' sizes,** or split it by `available`. A larger one never fits,
-  and waiting for it shows up as a stall, unless smaller sends on that stream keep ending the wait.
+  and waiting for it shows up as a stall, whatever smaller sends the stream makes.
+- **If you can split your data, wait for the smallest piece that you'd send,** often 1. Any progress
+  then ends the wait. Smaller sends don't add up, so a stream that waits for the whole and sends it in
+  parts stays waiting, and can be reported as stalled with nothing left to send.
+- **Don't call `wait` for a small send that passes a blocked one,** such as a keepalive that's refused.
+  Only a stream's latest `wait` counts, so the keepalive would then end it.
 - **Share out the shared window.** Whichever stream sends first gets the credit, and one that isn't
   being consumed can hold up to its own size of it.
 
@@ -95,9 +100,10 @@ shuffled, so that a link which drops the end of every burst doesn't always drop 
   totals differ only by data that hasn't arrived, and closing a stream settles its part. With nothing
   buffered or yet to arrive, that repeat gives the sender the whole shared window, until the running
   total reaches the largest Int.
-- **Stalls.** A stream is reported, once, exactly when it has waited `stall_after` and still can't send,
-  with the right window. Only `wait` begins a wait, and its clock runs until that stream sends more than
-  0, closes or calls `stop_waiting`.
+- **Stalls.** A stream is reported, once, exactly when it has waited `stall_after` and still can't send
+  what it's waiting for, with the right window. Only `wait` begins a wait. Its clock runs until that
+  stream closes, calls `stop_waiting`, or makes one send of more than 0 that costs at least as much as
+  its latest `wait`. So no send can hide a stream that's stuck.
 - **Errors.** Each refusal gives the error for its cause. A refused send on an open stream is
   `exhausted` if the shared total would pass the largest Int, and otherwise names the window that's
   short.

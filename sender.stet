@@ -181,9 +181,11 @@ pub fn Sender.send(edit self, stream: Id, cost: Amount) fails SenderError {
 
   claim @same_other_streams(stream, old self)
 
+  // A wait ends only with one send of all that it's for, and never with a send of 0.
   claim every id: Id {
-    @wait_of(id)
-      == if succeeds and id == stream and cost > 0 { none } else { (old self).wait_of(id) }
+    before = (old self).wait_of(id)
+    is_met = succeeds and id == stream and cost > 0 and before is some(wait) and cost >= wait.cost
+    @wait_of(id) == if is_met { none } else { before }
   }
 
   edit state = @streams.get(stream) else fail :not_open
@@ -191,11 +193,12 @@ pub fn Sender.send(edit self, stream: Id, cost: Amount) fails SenderError {
   if shortage(cost, state.allowance, @shared) is some(window) { fail :no_credit(window) }
   state.allowance.sent += cost
   @shared.sent += cost
-  if cost > 0 { state.wait = none }
+  if cost > 0 and state.wait is some(wait) and cost >= wait.cost { state.wait = none }
 }
 
-// Says that a stream is waiting to send `cost`. The wait lasts until the stream sends anything,
-// stops waiting or closes. Calling this again changes the cost, but doesn't restart the clock.
+// Says that a stream is waiting to send `cost`. The wait lasts until the stream stops waiting,
+// closes, or makes one send that costs at least that much and isn't 0. So if the data can be split,
+// wait for its smallest piece. Calling this again changes the cost, but doesn't restart the clock.
 pub fn Sender.wait(edit self, stream: Id, cost: Amount, now: MonotonicTime) fails SenderError {
   claim if (old @streams).has(stream) { succeeds } else { fails :not_open }
   claim if fails { identical(self, old self) }

@@ -126,7 +126,7 @@ test "a stream whose shared credit keeps going to another is stalled" {
   expect stalled(sender, start + 5s) == "b:shared"
 }
 
-test "a wait ends with a send, but not with an empty or refused one" {
+test "a wait ends with a send of its cost, but not with an empty, refused or smaller one" {
   start = Clock.monotonic()
   var sender = sender_with_credit()
   sender.wait("a", 11, start)
@@ -134,6 +134,9 @@ test "a wait ends with a send, but not with an empty or refused one" {
   expect sender.send("a", 11) fails :no_credit(:stream)
   expect stalled(sender, start + 5s) == "a:stream"
   sender.send("a", 1)
+  expect stalled(sender, start + 5s) == "a:stream"
+  raise_limit(edit sender, 12)
+  sender.send("a", 11)
   expect stalled(sender, start + 5s) == ""
 }
 
@@ -236,4 +239,42 @@ test "smaller sends don't add up to end a wait" {
   expect sender.available("a") == 22 and sender.stalls(start + 5s).is_empty()
   sender.send("a", 19)
   expect sender.stalls(start + 6s) == [stall_of(20, 6s)]
+}
+
+test "a send of at least the cost ends a wait, and the next wait has a new clock" {
+  start = Clock.monotonic()
+  var sender = sender_with_one_stream()
+  sender.wait("a", 20, start)
+  raise_limit(edit sender, 25)
+  sender.send("a", each(20, 25))
+  expect sender.stalls(start + 60s).is_empty()
+  sender.wait("a", 20, start + 60s)
+  expect sender.stalls(start + 65s) == [stall_of(20, 5s)]
+}
+
+test "the latest wait's cost is the one to meet, and a send of 0 meets none" {
+  start = Clock.monotonic()
+  var sender = sender_with_one_stream()
+  sender.wait("a", 20, start)
+  sender.wait("a", 6, start + 2s)
+  sender.send("a", 6)
+  expect sender.stalls(start + 60s).is_empty()
+  sender.wait("a", 0, start + 60s)
+  sender.send("a", 0)
+  sender.wait("a", 20, start + 63s)
+  expect sender.stalls(start + 65s) == [stall_of(20, 5s)]
+}
+
+test "a stream that splits its data ends its wait by any progress only if it waited for a piece" {
+  start = Clock.monotonic()
+  (wanted, expected) = each((1, ""), (20, "a:stream"))
+  var sender = sender_with_one_stream()
+  sender.send("a", 10)
+  sender.wait("a", wanted, start)
+  for limit in [20, 30] {
+    raise_limit(edit sender, limit)
+    sender.send("a", 10)
+  }
+
+  expect stalled(sender, start + 5s) == expected
 }
