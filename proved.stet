@@ -203,6 +203,14 @@ pub fn Link.catch_up(edit self, stream: Int) {
   }
 }
 
+// Every stream depends on the shared limit, so it gets through even if a repeat is cut off after
+// one message, however many streams there are.
+pub fn Link.deliver_first_credit(edit self, now: MonotonicTime) {
+  claim if now >= old @receiver.next_repeat { @sender.shared.limit == @receiver.shared.limit() }
+
+  if @receiver.announcements(now).first() is some(credit) { @sender.accept(credit) }
+}
+
 // Any part of the data that's on its way arrives.
 pub fn Link.deliver_data(edit self, stream: Int, cost: Amount) {
   claim succeeds

@@ -198,3 +198,26 @@ test "loss that always hits the same places in a repeat doesn't starve a window"
 
   expect heard.size == 3
 }
+
+type FewStreams = Int where 0 <= it <= 6
+
+test "a repeat leads with the shared limit, and every window turns up in every later place" (
+  streams: FewStreams,
+  start: u32,
+  extra_micros: u32,
+) {
+  repeat_every = 1us + extra_micros * 1us
+  var receiver = Receiver<Int>.new(100, repeat_every), now = Clock.monotonic() + start * 1s
+  for stream in 0..streams { receiver.open(Opening { stream, serial: stream }, 10) }
+
+  var seen = Set<(Int, Credit<Int>)>()
+  for _ in 0..400 {
+    messages = receiver.announcements(now)
+    expect messages[0] == :shared(100)
+    for place in 1..messages.size { seen.add((place, messages[place])) }
+    now += repeat_every
+  }
+
+  windows = streams + 1
+  expect seen.size == windows * windows
+}

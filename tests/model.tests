@@ -205,7 +205,12 @@ fn World.announce(edit self) {
   if is_repeat { @last_repeat = @now }
 
   var expected = List<Credit<Text>>()
-  if @shared.announce(is_repeat) is some(limit) { expected.push(:shared(limit)) }
+  shared_limit = @shared.announce(is_repeat)
+  if shared_limit is some(limit) {
+    expected.push(:shared(limit))
+    if is_repeat { expected.push(:shared(limit)) }
+  }
+
   for name in names {
     edit stream = @streams[name]
     opening = stream.opening else continue
@@ -215,7 +220,12 @@ fn World.announce(edit self) {
   }
 
   messages = @receiver.announcements(@now)
-  expect messages.size == expected.size and expected.all(message => messages.has(message))
+  expect messages.size == expected.size
+  for message in expected {
+    expect messages.count(other => other == message) == expected.count(other => other == message)
+  }
+
+  if shared_limit is some(limit) { expect messages[0] == :shared(limit) }
   @credits.append(messages)
 }
 
