@@ -1,10 +1,6 @@
 # Notes
 
 ## Open questions
-- **Should the shared limit lead each repeat?** It's now shuffled in with the streams' limits, though
-  every stream depends on it. With 10,000 streams, and a link that carries the first 256 messages of a
-  burst, about one repeat in 40 delivers it. The alternative is to put it first as well, so that a
-  repeat gives it twice.
 - **Should a shrink take back credit that was never announced?** It doesn't now, so pausing a stream
   can raise what it may send: with a window of 100, after 40 are sent and consumed, resizing to 0 takes
   the sender from 60 to 100. The alternative is to count only announced credit as granted, so that room
@@ -24,6 +20,9 @@
    clock, so a stream for which I never call it is never reported.
 8. I carry a stream's opening, data and closing in order, and at most once. Only credit may be
    repeated or reordered. Data that's lost holds its credit until the stream closes.
+9. If the first message of a repeat arrives, my sender has the current shared limit.
+10. Loss that always hits the same places in a repeat, and spares some place after the first, starves
+    no window.
 
 ## Other rules that a user would notice
 - Closing is the one way that room falls without data being consumed: the sender gives up the

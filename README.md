@@ -73,8 +73,12 @@ demo/main.stet is a whole program: a print server with a lossy link and a jammed
 A window is announced when it's new or resized, when freed room would at least double the credit that
 the sender has left, and every `repeat_every` regardless. The receiver takes what's left to be the last
 limit that it announced, less the data that has arrived. So a send of more than half of the free room
-may have to wait for a repeat, and so may any send once credit or data has been lost. Repeats are
-shuffled, so that a link which drops the end of every burst doesn't always drop the same streams.
+may have to wait for a repeat, and so may any send once credit or data has been lost.
+
+Every stream depends on the shared limit, so it's the first message whenever it's given. The rest of a
+repeat is each open stream's limit and the shared limit again, shuffled, so that a link which drops the
+same places of every burst doesn't always drop the same windows. Between repeats, nothing is given
+twice.
 
 ## What's proved
 - **Room.** A buffer never exceeds its room, for a stream or for all together. An open window's size is
@@ -93,13 +97,14 @@ shuffled, so that a link which drops the end of every burst doesn't always drop 
   takes just its cost from each, and a refused one changes nothing.
 - **Closing.** A closed stream keeps room for just what it has buffered. The shared room only falls if
   a shrink is pending, and then by the data that never arrived, but not below the shared size.
-- **Announcing.** `announcements` gives an open window's current limit, once, in exactly the cases
-  above. Its first call is a repeat, and so is the first that's `repeat_every` or more after the last
+- **Announcing.** `announcements` gives an open window's current limit in exactly the cases above. The
+  shared limit comes first whenever it's given. A repeat gives it twice, and nothing else is given
+  twice. The first call is a repeat, and so is the first that's `repeat_every` or more after the last
   repeat.
-- **Catching up.** One repeat that gets through brings the sender up to date. The two sides' shared
-  totals differ only by data that hasn't arrived, and closing a stream settles its part. With nothing
-  buffered or yet to arrive, that repeat gives the sender the whole shared window, until the running
-  total reaches the largest Int.
+- **Catching up.** One repeat that gets through brings the sender up to date, and its first message
+  alone does so for the shared limit. The two sides' shared totals differ only by data that hasn't
+  arrived, and closing a stream settles its part. With nothing buffered or yet to arrive, that repeat
+  gives the sender the whole shared window, until the running total reaches the largest Int.
 - **Stalls.** A stream is reported, once, exactly when it has waited `stall_after` and still can't send
   what it's waiting for, with the right window. Only `wait` begins a wait. Its clock runs until that
   stream closes, calls `stop_waiting`, or makes one send of more than 0 that costs at least as much as
@@ -120,8 +125,9 @@ shuffled, so that a link which drops the end of every burst doesn't always drop 
   claims of Stet's own libraries.
 
 ## What's only tested or checked
-Other identifiers, the shuffling, messages as JSON and speed are only tested. The tests include a plain
-model of both sides, and a run with 200,000 streams. A script checks that the proof run refuses a false
-loop invariant in `announcements`.
+Other identifiers, messages as JSON and speed are only tested. So is the shuffling, which is what keeps
+loss at the same places of each repeat from starving a window. The tests include a plain model of both
+sides, and a run with 200,000 streams. A script checks that the proof run refuses a false loop
+invariant in `announcements`.
 
 Amounts are checked at run time, where you pass them in, and a negative one panics.

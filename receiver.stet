@@ -263,16 +263,24 @@ pub fn Receiver.resize_shared(edit self, size: Amount) {
 
 // Returns the credit to carry to the sender now, which is often none. Call it after each change or
 // batch of changes, and at `next_repeat`. Nothing is acknowledged, so every window is announced
-// again at each repeat.
+// again at each repeat. Carry the messages in order if you can, since the shared limit comes first.
 pub fn Receiver.announcements(edit self, now: MonotonicTime) -> List<Credit<Id>> {
   spec is_repeat = now >= old @next_repeat
 
   claim every credit in result { @is_current(credit) }
-  claim result.all_distinct(credit => credit)
   claim result.has(:shared(@shared.limit())) == (is_repeat or (old @shared).is_worth_announcing())
   claim every id, before in old @streams {
     result.has(before.credit(id))
       == (before.is_open and (is_repeat or before.window.is_worth_announcing()))
+  }
+
+  // The shared limit leads whenever it's given. A repeat gives it once more, and nothing else is
+  // given twice.
+  claim if result.has(:shared(@shared.limit())) { result[0] == :shared(@shared.limit()) }
+  claim if is_repeat {
+    result[1..].has(:shared(@shared.limit())) and result[1..].all_distinct(credit => credit)
+  } else {
+    result.all_distinct(credit => credit)
   }
 
   // A limit counts as announced exactly when it's returned.
@@ -302,6 +310,7 @@ pub fn Receiver.announcements(edit self, now: MonotonicTime) -> List<Credit<Id>>
     invariant every credit in credits { @is_current(credit) }
     invariant credits.all_distinct(credit => credit)
     invariant credits.has(:shared(@shared.limit())) == has_shared
+    invariant if has_shared { credits.first() == :shared(@shared.limit()) }
     invariant every id, before in old @streams {
       credits.has(before.credit(id)) == (before.is_open and streams[..at].has(id))
     }
@@ -317,7 +326,13 @@ pub fn Receiver.announcements(edit self, now: MonotonicTime) -> List<Credit<Id>>
     }
   }
 
-  if repeats { shuffle(edit credits, now) }
+  // Every stream depends on the shared limit, so it leads. Its shuffled copy is for a link that
+  // always drops the first message.
+  if repeats {
+    shuffle(edit credits, now)
+    credits.insert(0, :shared(@shared.limit()))
+  }
+
   credits
 }
 

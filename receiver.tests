@@ -54,7 +54,7 @@ fn announced(edit receiver: Receiver<Text>, now: MonotonicTime) -> Text {
 test "new and resized windows are announced at once" {
   now = Clock.monotonic()
   var receiver = receiver_with_streams()
-  expect announced(edit receiver, now) == "a=10 b=10 shared=15"
+  expect announced(edit receiver, now) == "a=10 b=10 shared=15 shared=15"
   expect announced(edit receiver, now) == ""
   receiver.open(Opening { stream: "c", serial: 2 }, 4)
   receiver.resize("a", 11)
@@ -93,7 +93,7 @@ test "every window is repeated on time, with its latest limit" {
   receiver.receive("a", 1)
   receiver.consume("a", 1)
   expect announced(edit receiver, start + 999ms) == ""
-  expect announced(edit receiver, start + 1s) == "a=11 b=10 shared=16"
+  expect announced(edit receiver, start + 1s) == "a=11 b=10 shared=16 shared=16"
   expect receiver.next_repeat == start + 2s
 }
 
@@ -101,11 +101,11 @@ test "a repeat takes as long as the user asked, and other announcements don't pu
   start = Clock.monotonic()
   repeat_every = each(2us, 1_000_000h)
   var receiver = Receiver<Text>.new(15, repeat_every)
-  expect announced(edit receiver, start) == "shared=15"
+  expect announced(edit receiver, start) == "shared=15 shared=15"
   receiver.open(Opening { stream: "a", serial: 0 }, 10)
   expect announced(edit receiver, start + repeat_every - 1us) == "a=10"
   expect announced(edit receiver, MonotonicTime.distant_past()) == ""
-  expect announced(edit receiver, start + repeat_every) == "a=10 shared=15"
+  expect announced(edit receiver, start + repeat_every) == "a=10 shared=15 shared=15"
 }
 
 test "a full window has nothing to announce" {
@@ -125,7 +125,7 @@ test "a closed stream gets no more credit, and is forgotten once it's drained" {
   expect receiver.receive("a", 0) fails :not_open
   expect receiver.resize("a", 20) fails :not_open
   receiver.consume("a", 4)
-  expect announced(edit receiver, Clock.monotonic()) == "b=10 shared=19"
+  expect announced(edit receiver, Clock.monotonic()) == "b=10 shared=19 shared=19"
   receiver.consume("a", 2)
   expect receiver.window("a") is none and receiver.shared.credit() == 15
 }
@@ -188,8 +188,8 @@ test "data that a closed stream left counts against the next one with its identi
   expect receiver.window("a")?.room == 4 and receiver.window("a")?.limit() == 3
 }
 
-test "loss that always hits the same places in a repeat doesn't starve a window" {
-  survivor = each(0..3)
+test "loss that always hits the same places starves no window, if a later place is spared" {
+  survivor = each(1..=3)
   var receiver = receiver_with_streams(), now = Clock.monotonic(), heard = List<Credit<Text>>()
   for _ in 0..30 {
     heard.push_unique(receiver.announcements(now)[survivor])
@@ -199,15 +199,30 @@ test "loss that always hits the same places in a repeat doesn't starve a window"
   expect heard.size == 3
 }
 
-type FewStreams = Int where 0 <= it <= 6
+fn credit_of(stream: Text, serial: Serial, limit: Amount) -> Credit<Text> {
+  :stream(StreamCredit { stream, serial, limit })
+}
 
-test "a repeat leads with the shared limit, and every window turns up in every later place" (
-  streams: FewStreams,
-  start: u32,
-  extra_micros: u32,
-) {
-  repeat_every = 1us + extra_micros * 1us
-  var receiver = Receiver<Int>.new(100, repeat_every), now = Clock.monotonic() + start * 1s
+test "the shared limit comes first, and only a repeat gives it twice" {
+  start = Clock.monotonic()
+  var receiver = Receiver<Text>.new(100, 1s)
+  expect receiver.announcements(start) == [:shared(100), :shared(100)]
+
+  for serial, stream in ["a", "b", "c"] { receiver.open(Opening { stream, serial }, 10) }
+  expect announced(edit receiver, start + 500ms) == "a=10 b=10 c=10"
+
+  repeat = receiver.announcements(start + 1s)
+  expect repeat.size == 5 and repeat[0] == :shared(100) and repeat[1..].has(:shared(100))
+  for serial, stream in ["a", "b", "c"] { expect repeat.has(credit_of(stream, serial, 10)) }
+
+  receiver.resize("b", 20)
+  receiver.resize_shared(150)
+  expect receiver.announcements(start + 1500ms) == [:shared(150), credit_of("b", 1, 20)]
+}
+
+// Checks 400 repeats, which is enough that a fair shuffle won't miss a place by chance.
+fn check_places(streams: Int, start: MonotonicTime, repeat_every: Duration) {
+  var receiver = Receiver<Int>.new(100, repeat_every), now = start
   for stream in 0..streams { receiver.open(Opening { stream, serial: stream }, 10) }
 
   var seen = Set<(Int, Credit<Int>)>()
@@ -220,4 +235,18 @@ test "a repeat leads with the shared limit, and every window turns up in every l
 
   windows = streams + 1
   expect seen.size == windows * windows
+}
+
+test "with three streams, each of the four windows turns up in the second to the fifth place" {
+  check_places(3, Clock.monotonic(), 1s)
+}
+
+type FewStreams = Int where 0 <= it <= 6
+
+test "a repeat leads with the shared limit, and every window turns up in every later place" (
+  streams: FewStreams,
+  start: u32,
+  extra_micros: u32,
+) {
+  check_places(streams, Clock.monotonic() + start * 1s, 1us + extra_micros * 1us)
 }

@@ -41,7 +41,7 @@ test "a record can identify a stream, and messages can travel as JSON" {
 
   var frames: List<Frame> = [:opening(opening), :closing(sender.close(stream))]
   for message in receiver.announcements(Clock.monotonic()) { frames.push(:granted(message)) }
-  expect frames.size == 4
+  expect frames.size == 5
   for frame in frames { expect json.decode<Frame>(json.encode(frame)) == frame }
 }
 
