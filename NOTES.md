@@ -1,11 +1,5 @@
 # Notes
 
-## Open questions
-- **Should a shrink take back credit that was never announced?** It doesn't now, so pausing a stream
-  can raise what it may send: with a window of 100, after 40 are sent and consumed, resizing to 0 takes
-  the sender from 60 to 100. The alternative is to count only announced credit as granted, so that room
-  could fall with nothing consumed.
-
 ## Rules that must always hold
 1. My buffer never holds more than the room I set aside, for one stream or for all of them together.
 2. If my sender obeys, nothing it sends is turned away, however credit is lost, repeated or
@@ -32,7 +26,7 @@
 - A receiver that ignores an opening keeps nothing for that stream, which never gets credit. Its
   closing, and any data that costs 0, then fail with `not_open` and change nothing.
 - Credit is granted as soon as there's room, even before it's announced. So growing a window can't be
-  undone by shrinking it straight away.
+  undone by shrinking it straight away, and a shrink keeps the credit that wasn't yet announced.
 - What a closed stream left in the buffer counts against the next stream with its identifier.
 - A send ends a wait only if that one send costs at least as much as the stream's latest `wait`. A
   smaller one leaves the wait's cost and clock as they were, and smaller sends don't add up.

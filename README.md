@@ -68,6 +68,9 @@ demo/main.stet is a whole program: a print server with a lossy link and a jammed
   Only a stream's latest `wait` counts, so the keepalive would then end it.
 - **Share out the shared window.** Whichever stream sends first gets the credit, and one that isn't
   being consumed can hold up to its own size of it.
+- **Expect more data after a pause.** A stream that's resized to 0 may still send all of its free room,
+  which can be more than it had been told of. With a window of 100, and 40 sent and consumed, the sender
+  may know of only 60, and has 100 after the next repeat.
 
 ## When credit is announced
 A window is announced when it's new or resized, when freed room would at least double the credit that

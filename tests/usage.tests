@@ -103,3 +103,28 @@ test "the shared limit gets through a link that carries 256 messages of each rep
     expect messages.size == 10_002 and messages[0] == :shared(size)
   }
 }
+
+test "a paused stream may still send all of its free room, and then gets no more" {
+  start = Clock.monotonic()
+  var sender = Sender<Text>.new(5s), receiver = Receiver<Text>.new(100, 1s)
+  receiver.open(sender.open("a"), size: 100)
+  for message in receiver.announcements(start) { sender.accept(message) }
+
+  sender.send("a", 40)
+  receiver.receive("a", 40)
+  receiver.consume("a", 40)
+  for message in receiver.announcements(start) { sender.accept(message) }
+  expect sender.available("a") == 60
+
+  receiver.resize("a", 0)
+  expect receiver.window("a")?.room == 100
+  for message in receiver.announcements(start + 1s) { sender.accept(message) }
+  expect sender.available("a") == 100
+
+  sender.send("a", 100)
+  receiver.receive("a", 100)
+  receiver.consume("a", 100)
+  expect receiver.window("a")?.room == 0
+  for message in receiver.announcements(start + 2s) { sender.accept(message) }
+  expect sender.available("a") == 0
+}
