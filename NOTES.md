@@ -10,13 +10,19 @@
    stream gives back all that it held.
 6. I'm told of a stall exactly when a stream has waited too long and still can't send what it's
    waiting for, whatever smaller sends it has made, and told which window is to blame.
-7. A wait begins when I call `wait`, and in no other way. A refused send doesn't start the stall
-   clock, so a stream for which I never call it is never reported.
-8. I carry a stream's opening, data and closing in order, and at most once. Only credit may be
-   repeated or reordered. Data that's lost holds its credit until the stream closes.
+7. A wait begins when I call `wait` or `wait_in_line`, and in no other way. A refused send doesn't
+   start the stall clock, so a stream for which I never call either is never reported.
+8. I carry a stream's opening, data and closing in order, and at most once. Only credit and
+   requests may be repeated or reordered. Data that's lost holds its credit until the stream closes.
 9. If the first message of a repeat arrives, my sender has the current shared limit.
 10. Loss that always hits the same places in a repeat, and spares some place after the first, starves
     no window.
+11. While my stream keeps its place in line, no stream gets ahead of it, and nothing that other streams
+    do lessens what's set aside for it. So once it's ready, its send succeeds.
+12. If data is consumed, credit gets through, ready streams send and every cost in line fits the shared
+    window, each stream in line gets its turn, even if every request is lost.
+13. A request changes no size, room or limit, and asking what's next, or for the line or the request,
+    changes nothing.
 
 ## Other rules that a user would notice
 - Closing is the one way that room falls without data being consumed: the sender gives up the
@@ -28,10 +34,23 @@
 - Credit is granted as soon as there's room, even before it's announced. So growing a window can't be
   undone by shrinking it straight away, and a shrink keeps the credit that wasn't yet announced.
 - What a closed stream left in the buffer counts against the next stream with its identifier.
-- A send ends a wait only if that one send costs at least as much as the stream's latest `wait`. A
+- A send ends a wait only if that one send costs at least as much as the stream's latest wait. A
   smaller one leaves the wait's cost and clock as they were, and smaller sends don't add up.
 - A send that costs 0 needs no credit, and never ends a wait, even a wait for 0. Nor does credit
   arriving, since another stream may spend it first.
 - A stall is reported by every call of `stalls` for as long as it lasts.
 - Totals never wrap. A pair carries at most 2^63 - 1 units in its life, and a send that would pass
   that fails with `exhausted`.
+- A stream has one wait at most, plain or in line. The latest call sets its cost and kind, and keeps
+  the clock.
+- A stream is in line exactly while it waits in line for more than 0 and its own window covers that.
+  It joins at the back. Waiting again for the same or less keeps its place. Waiting for more, or a
+  send of more than 0 after which it still belongs in line, sends it to the back.
+- Unspent shared credit is set aside for the line from the front, and the rest is free. Beyond what's
+  set aside for a stream and what's free, the shared window counts as short, in refusals and stalls.
+- The request is the shared limit that would make the first unready stream ready. There's none if
+  that would pass the largest total.
+- The receiver remembers the lowest request above the shared limit that it last announced, announces
+  the shared limit once it has reached that, and then forgets it.
+- A resize doesn't make the receiver forget which shared limit it last announced. Before its first
+  announcement, that limit counts as 0.
