@@ -5,6 +5,7 @@ pub module
 must not panic
 
 import ./amount
+import ./line
 import ./messages
 import ./receiver
 import ./sender
@@ -16,6 +17,8 @@ pub type Sender<Id: Key + Copy + Owned> = sender.Sender<Id>
 pub type SenderError = sender.SenderError
 pub type Shortage = sender.Shortage
 pub type Stall<Id: Owned> = sender.Stall<Id>
+pub type Turn<Id: Owned> = line.Turn<Id>
+pub type Place<Id: Owned> = line.Place<Id>
 
 pub type Receiver<Id: Key + Copy + Owned> = receiver.Receiver<Id>
 pub type ReceiverError = receiver.ReceiverError

@@ -87,14 +87,19 @@ internal fn Line.share_out(edit self, credit: Amount) {
   }
 }
 
-internal fn Line.set_aside(self, stream: Id, credit: Amount) -> Amount {
+fn Line.set_aside(self, stream: Id, credit: Amount) -> Amount {
   entry = @entries.get(stream) else return 0
   if entry.is_ready { entry.cost } else if @first_unready == stream { credit - @held } else { 0 }
 }
 
 // The credit that isn't set aside for any stream.
-internal fn Line.free(self, credit: Amount) -> Amount {
+fn Line.free(self, credit: Amount) -> Amount {
   if @first_unready is none { credit - @held } else { 0 }
+}
+
+// The credit that a stream may spend, whether or not it's in line.
+internal fn Line.usable_by(self, stream: Id, credit: Amount) -> Amount {
+  @set_aside(stream, credit) + @free(credit)
 }
 
 // The front stream, if it's ready.

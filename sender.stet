@@ -1,5 +1,6 @@
 // The sending side, which spends credit and never sends without it.
 import ./amount { Amount, max_total }
+import ./line { Line, Place, Turn }
 import ./messages { Closing, Credit, Opening, Serial }
 
 // Which window has too little credit for a send.
@@ -33,13 +34,23 @@ internal data Allowance { limit: Amount = 0, sent: Amount = 0 } where sent <= li
 
 internal fn Allowance.credit(self) -> Amount { @limit - @sent }
 
-internal data Wait { cost: Amount, since: MonotonicTime }
+internal type WaitKind = plain | in_line
+
+internal data Wait { cost: Amount, kind: WaitKind, since: MonotonicTime }
 
 internal data Stream { serial: Serial, allowance: Allowance = Allowance {}, wait: Wait? = none }
+
+// The cost that a stream is in line for, or none if it doesn't belong in line. One whose own window
+// is short stays out, since it couldn't spend what was set aside for it.
+fn Stream.cost_in_line(self) -> Amount? {
+  wait = try @wait
+  if wait.kind == :in_line and 0 < wait.cost <= @allowance.credit() { wait.cost } else { none }
+}
 
 pub type Sender<Id: Key + Copy + Owned> {
   internal readonly shared: Allowance,
   internal readonly streams: Map<Id, Stream>,
+  internal readonly queue: Line<Id>,
   internal readonly next_serial: Serial,
   stall_after: Duration,
 }
@@ -55,14 +66,14 @@ pub type Sender<Id: Key + Copy + Owned> {
   claim every pub method { @stall_after == old @stall_after }
   claim every pub method except [open] { @next_serial == old @next_serial }
 
-  // A wait begins with `wait`, and no other call moves its clock.
-  claim every pub method except [wait] {
+  // A wait begins with `wait` or `wait_in_line`, and no other call moves its clock.
+  claim every pub method except [wait, wait_in_line] {
     every id, after in @streams { after.wait is none or after.wait == (old self).wait_of(id) }
   }
 
   // Nothing hides a stall. A stream that can't send what it's waiting for keeps its wait, cost and
   // clock alike, until the user changes that wait or gives it up.
-  claim every pub method except [wait, stop_waiting, close] {
+  claim every pub method except [wait, wait_in_line, stop_waiting, close] {
     every id, before in old @streams {
       if (old self).is_blocked(id) { @wait_of(id) == before.wait }
     }
@@ -74,7 +85,7 @@ pub fn Sender.new(stall_after: Duration) -> Sender<Id> {
   claim result.shared.limit == 0 and result.streams.is_empty()
   claim result.stall_after == stall_after and result.next_serial == 0
 
-  Sender { shared: Allowance {}, streams: Map(), next_serial: 0, stall_after }
+  Sender { shared: Allowance {}, streams: Map(), queue: Line(), next_serial: 0, stall_after }
 }
 
 // Opens a stream, and returns the message that has to reach the receiver ahead of its data.
@@ -101,6 +112,7 @@ pub fn Sender.close(edit self, stream: Id) -> Closing<Id> fails SenderError {
   claim @shared == old @shared and @same_other_streams(stream, old self)
 
   state = @streams.swap_remove(stream) else fail :not_open
+  @queue.update(stream, none, @shared.credit())
   Closing { stream, serial: state.serial, total: state.allowance.sent }
 }
 
@@ -136,41 +148,59 @@ pub fn Sender.accept(edit self, credit: Credit<Id>) {
   claim every id: Id { @wait_of(id) == (old self).wait_of(id) }
 
   match credit {
-    :shared(limit) => @shared.limit = max(@shared.limit, limit)
+    :shared(limit) => {
+      @shared.limit = max(@shared.limit, limit)
+      @queue.share_out(@shared.credit())
+    }
     :stream(granted) => if edit @streams.get(granted.stream) is some(state) {
       if state.serial == granted.serial {
         state.allowance.limit = max(state.allowance.limit, granted.limit)
+        if state.cost_in_line() is some(cost) {
+          @queue.update(granted.stream, cost, @shared.credit())
+        }
       }
     }
   }
 }
 
-// The most that a stream can send now, or none if it isn't open.
+// The most that a stream can send now, or none if it isn't open. That's the shared credit that's
+// set aside for it or free, within its own window.
 pub fn Sender.available(self, stream: Id) -> Amount? {
   claim match @allowance_of(stream) {
-    some(own) => result == min(own.limit - own.sent, @shared.limit - @shared.sent)
+    some(own) => result == min(own.limit - own.sent, @shared_credit_for(stream))
     none => result is none
   }
 
   state = try @streams.get(stream)
-  min(state.allowance.credit(), @shared.credit())
+  min(state.allowance.credit(), @shared_credit_for(stream))
+}
+
+fn Sender.shared_credit_for(self, stream: Id) -> Amount {
+  @queue.usable_by(stream, @shared.credit())
 }
 
 // Spends credit for data that the caller then sends. It's all or nothing, so to send a part, ask
 // `available` first. A refusal changes nothing, so follow it with `wait` to have a stall reported.
+// A send of more than 0 ends the stream's turn in line.
 pub fn Sender.send(edit self, stream: Id, cost: Amount) fails SenderError {
   claim succeeds == ((old self).available(stream) is some(most) and cost <= most)
   claim if fails { identical(self, old self) }
+
+  // A stream that was in line has less still if the rest of its credit passes to others.
   claim if succeeds {
-    @available(stream) == ((old self).available(stream) else 0) - cost
+    left = ((old self).available(stream) else 0) - cost
+    was_in_line = (old @streams)[stream].cost_in_line() is not none
+    @available(stream) is some(most)
+      and (most == left or (most < left and was_in_line and cost > 0))
   }
 
   // The caller is told to wait for credit only if more can come, and told which window lacks it.
   claim match (old self).allowance_of(stream) {
     none => fails :not_open
     some(_) if old @shared.sent + cost > Int.max_value() => fails :exhausted
-    some(own) =>
-      succeeds or (fails :no_credit(window) and window == shortage(cost, own, old @shared))
+    some(own) => succeeds
+      or (fails :no_credit(window)
+        and window == shortage(cost, own, (old self).shared_credit_for(stream)))
   }
 
   // Each window is charged exactly the cost, and no other stream's own credit is touched.
@@ -190,25 +220,57 @@ pub fn Sender.send(edit self, stream: Id, cost: Amount) fails SenderError {
 
   edit state = @streams.get(stream) else fail :not_open
   if cost > max_total - @shared.sent { fail :exhausted }
-  if shortage(cost, state.allowance, @shared) is some(window) { fail :no_credit(window) }
+  usable = @queue.usable_by(stream, @shared.credit())
+  if shortage(cost, state.allowance, usable) is some(window) { fail :no_credit(window) }
+  if cost == 0 { return }
+
+  was_in_line = state.cost_in_line() is not none
   state.allowance.sent += cost
   @shared.sent += cost
-  if cost > 0 and state.wait is some(wait) and cost >= wait.cost { state.wait = none }
+  if state.wait is some(wait) and cost >= wait.cost { state.wait = none }
+  if was_in_line {
+    @queue.leave(stream)
+    @queue.update(stream, state.cost_in_line(), @shared.credit())
+  }
 }
 
 // Says that a stream is waiting to send `cost`. The wait lasts until the stream stops waiting,
 // closes, or makes one send that costs at least that much and isn't 0. So if the data can be split,
 // wait for its smallest piece. Calling this again changes the cost, but doesn't restart the clock.
+// A stream has one wait at most, so this takes it out of line.
 pub fn Sender.wait(edit self, stream: Id, cost: Amount, now: MonotonicTime) fails SenderError {
   claim if (old @streams).has(stream) { succeeds } else { fails :not_open }
   claim if fails { identical(self, old self) }
   claim @same_credit(old self) and @same_other_streams(stream, old self)
   claim if succeeds {
-    @wait_of(stream) == Wait { cost, since: (old self).wait_of(stream)?.since else now }
+    @wait_of(stream)
+      == Wait { cost, kind: :plain, since: (old self).wait_of(stream)?.since else now }
   }
 
+  @set_wait(stream, cost, :plain, now)
+}
+
+// Waits as `wait` does, and has the stream take its turn at the shared window. It's in line while
+// the cost is above 0 and its own window covers it. Calling this again for the same cost or less
+// keeps its place, and for more sends it to the back.
+pub fn Sender.wait_in_line(edit self, stream: Id, cost: Amount, now: MonotonicTime)
+    fails SenderError {
+  claim if (old @streams).has(stream) { succeeds } else { fails :not_open }
+  claim if fails { identical(self, old self) }
+  claim @same_credit(old self) and @same_other_streams(stream, old self)
+  claim if succeeds {
+    @wait_of(stream)
+      == Wait { cost, kind: :in_line, since: (old self).wait_of(stream)?.since else now }
+  }
+
+  @set_wait(stream, cost, :in_line, now)
+}
+
+fn Sender.set_wait(edit self, stream: Id, cost: Amount, kind: WaitKind, now: MonotonicTime)
+    fails SenderError {
   edit state = @streams.get(stream) else fail :not_open
-  state.wait = Wait { cost, since: state.wait?.since else now }
+  state.wait = Wait { cost, kind, since: state.wait?.since else now }
+  @queue.update(stream, state.cost_in_line(), @shared.credit())
 }
 
 // Says that a stream no longer has anything to send.
@@ -220,7 +282,15 @@ pub fn Sender.stop_waiting(edit self, stream: Id) fails SenderError {
 
   edit state = @streams.get(stream) else fail :not_open
   state.wait = none
+  @queue.update(stream, none, @shared.credit())
 }
+
+// The stream at the front of the line and its cost, if all of that is set aside for it. Sending
+// that cost then succeeds.
+pub fn Sender.next_in_line(self) -> Turn<Id>? { @queue.next_turn() }
+
+// The streams in line, front first. It looks at every one of them.
+pub fn Sender.line(self) -> List<Place<Id>> { @queue.places(@shared.credit()) }
 
 // The streams that have waited for `stall_after` or longer and still can't send, in no particular
 // order. It looks at every open stream, so call it on a timer.
@@ -232,7 +302,7 @@ pub fn Sender.stalls(self, now: MonotonicTime) -> List<Stall<Id>> {
       and stall.cost == wait.cost
       and stall.waited == now - wait.since
       and (stall.window is :stream | :both) == (stall.cost > state.allowance.credit())
-      and (stall.window is :shared | :both) == (stall.cost > @shared.credit())
+      and (stall.window is :shared | :both) == (stall.cost > @shared_credit_for(stall.stream))
   }
 
   claim every id, _ in @streams {
@@ -247,16 +317,16 @@ pub fn Sender.stalls(self, now: MonotonicTime) -> List<Stall<Id>> {
     wait = try state.wait
     waited = now - wait.since
     if waited < @stall_after { return none }
-    window = try shortage(wait.cost, state.allowance, @shared)
+    window = try shortage(wait.cost, state.allowance, @shared_credit_for(stream))
     Stall { stream, window, cost: wait.cost, waited }
   })
 }
 
-fn shortage(cost: Amount, stream: Allowance, shared: Allowance) -> Shortage? {
+fn shortage(cost: Amount, stream: Allowance, shared_credit: Amount) -> Shortage? {
   claim (result is some(:stream | :both)) == (stream.sent + cost > stream.limit)
-  claim (result is some(:shared | :both)) == (shared.sent + cost > shared.limit)
+  claim (result is some(:shared | :both)) == (cost > shared_credit)
 
-  match (cost > stream.credit(), cost > shared.credit()) {
+  match (cost > stream.credit(), cost > shared_credit) {
     (true, true) => :both
     (true, false) => :stream
     (false, true) => :shared

@@ -1,0 +1,143 @@
+// Streams taking turns at the shared window, as a user sees it.
+import credit { Amount, Sender, Stall, StreamCredit, Turn }
+
+const names: List<Text> = ["a", "b", "c"]
+
+// Streams "a", "b" and "c" have sent nothing, and each has its own limit.
+fn sender_with(shared: Amount, limits: [Amount; 3] = [100, 100, 100]) -> Sender<Text> {
+  var sender = Sender<Text>.new(5s)
+  for at, stream in names {
+    opening = sender.open(stream)
+    sender.accept(:stream(StreamCredit { stream, serial: opening.serial, limit: limits[at] }))
+  }
+
+  sender.accept(:shared(shared))
+  sender
+}
+
+fn raise_limit_of_a(edit sender: Sender<Text>, limit: Amount) {
+  sender.accept(:stream(StreamCredit { stream: "a", serial: 0, limit }))
+}
+
+// "a 20/30" means that a is in line for 30, with 20 set aside.
+fn listed(sender: Sender<Text>) -> Text {
+  sender.line().map(place => "{place.stream} {place.set_aside}/{place.cost}").join(", ")
+}
+
+fn available(sender: Sender<Text>) -> Text {
+  names.map(name => "{sender.available(name) else panic("it's closed")}").join(" ")
+}
+
+fn stalled(sender: Sender<Text>, now: MonotonicTime) -> Text {
+  sender.stalls(now).map(stall => "{stall.stream}:{stall.window}:{stall.waited}").sorted().join(" ")
+}
+
+test "shared credit is set aside for the line, and only the rest is free" {
+  start = Clock.monotonic()
+  var sender = sender_with(20)
+  sender.wait_in_line("a", 30, start)
+  sender.wait_in_line("b", 5, start)
+  expect listed(sender) == "a 20/30, b 0/5" and sender.next_in_line() is none
+  expect available(sender) == "20 0 0"
+  expect sender.send("b", 5) fails :no_credit(:shared)
+  sender.send("c", 0)
+
+  sender.accept(:shared(33))
+  expect sender.next_in_line() == Turn { stream: "a", cost: 30 } and sender.available("b") == 3
+
+  sender.accept(:shared(40))
+  expect available(sender) == "35 10 5"
+
+  sender.send("a", 30)
+  expect listed(sender) == "b 5/5" and sender.available("c") == 5
+}
+
+test "a stream is in line only while its own window covers a cost above 0" {
+  start = Clock.monotonic()
+  var sender = sender_with(20, [10, 100, 100])
+  sender.wait_in_line("a", 30, start)
+  sender.wait_in_line("c", 0, start)
+  expect listed(sender) == "" and sender.available("b") == 20
+
+  sender.wait_in_line("b", 15, start)
+  expect stalled(sender, start + 5s) == "a:both:5s"
+
+  raise_limit_of_a(edit sender, 30)
+  expect listed(sender) == "b 15/15, a 5/30"
+
+  sender.wait_in_line("c", 1, start + 5s)
+  for limit in [30, 50] { raise_limit_of_a(edit sender, limit) }
+  expect listed(sender) == "b 15/15, a 5/30, c 0/1"
+
+  sender.wait_in_line("a", 51, start + 5s)
+  expect listed(sender) == "b 15/15, c 1/1"
+}
+
+test "waiting for more, or a smaller send, goes to the back and keeps the clock" {
+  start = Clock.monotonic()
+  var sender = sender_with(20)
+  for (stream, cost) in [("a", 15), ("b", 10), ("c", 10)] {
+    sender.wait_in_line(stream, cost, start)
+  }
+
+  sender.wait_in_line("a", 12, start + 1s)
+  expect listed(sender) == "a 12/12, b 8/10, c 0/10"
+  sender.wait_in_line("a", 13, start + 2s)
+  expect listed(sender) == "b 10/10, c 10/10, a 0/13"
+
+  sender.send("b", 0)
+  expect sender.send("b", 11) fails :no_credit(:shared)
+  expect listed(sender) == "b 10/10, c 10/10, a 0/13"
+
+  sender.send("b", 4)
+  expect listed(sender) == "c 10/10, a 6/13, b 0/10"
+  expect stalled(sender, start + 5s) == "a:shared:5s b:shared:5s"
+}
+
+test "a wait that's too large holds up the others until it's changed or ended" {
+  start = Clock.monotonic()
+  var sender = sender_with(50)
+  sender.wait_in_line("a", 80, start)
+  sender.wait_in_line("b", 5, start + 1s)
+  now = start + 6s
+  expect stalled(sender, now) == "a:shared:6s b:shared:5s"
+
+  sender.wait("a", 80, now)
+  expect listed(sender) == "b 5/5" and sender.available("c") == 45
+  expect sender.stalls(now) == [Stall { stream: "a", window: :shared, cost: 80, waited: 6s }]
+
+  sender.wait_in_line("a", 80, now)
+  expect listed(sender) == "b 5/5, a 45/80"
+  _ = sender.close("b")
+  expect listed(sender) == "a 50/80"
+  _ = sender.open("b")
+  expect listed(sender) == "a 50/80"
+  sender.stop_waiting("a")
+  expect sender.available("c") == 50
+
+  expect sender.wait_in_line("d", 1, now) fails :not_open
+  expect listed(sender) == "" and available(sender) == "50 0 50" and stalled(sender, now + 9s) == ""
+}
+
+test "costs may add up to more than the largest total" {
+  most = Int.max_value()
+  var sender = sender_with(most, [most, most, most])
+  for stream in names { sender.wait_in_line(stream, most, Clock.monotonic()) }
+  expect listed(sender) == "a {most}/{most}, b 0/{most}, c 0/{most}"
+  expect sender.next_in_line() == Turn { stream: "a", cost: most }
+  _ = sender.close("a")
+  expect sender.next_in_line() == Turn { stream: "b", cost: most }
+  sender.stop_waiting("b")
+  expect sender.next_in_line() == Turn { stream: "c", cost: most }
+}
+
+test "a smaller send takes a stream out of line if its own window no longer covers the wait" {
+  start = Clock.monotonic()
+  var sender = sender_with(20, [10, 100, 100])
+  sender.wait_in_line("a", 10, start)
+  sender.send("a", 1)
+  sender.wait_in_line("b", 15, start)
+  expect listed(sender) == "b 15/15" and stalled(sender, start + 5s) == "a:both:5s"
+  raise_limit_of_a(edit sender, 11)
+  expect listed(sender) == "b 15/15, a 4/10"
+}
