@@ -29,3 +29,4 @@ pub type Opening<Id: Owned> = messages.Opening<Id>
 pub type Closing<Id: Owned> = messages.Closing<Id>
 pub type Credit<Id: Owned> = messages.Credit<Id>
 pub type StreamCredit<Id: Owned> = messages.StreamCredit<Id>
+pub type Request = messages.Request

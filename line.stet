@@ -109,6 +109,11 @@ internal fn Line.next_turn(self) -> Turn<Id>? {
   if entry.is_ready { Turn { stream, cost: entry.cost } } else { none }
 }
 
+// How much more credit the first unready stream needs, or none if there's no such stream.
+internal fn Line.shortfall(self, credit: Amount) -> Amount? {
+  @entries[try @first_unready].cost - (credit - @held)
+}
+
 // The whole line, front first.
 internal fn Line.places(self, credit: Amount) -> List<Place<Id>> {
   var places = List<Place<Id>>(), next = @front

@@ -14,6 +14,10 @@ pub type Credit<Id: Owned> = shared(Amount) | stream(StreamCredit<Id>)
 
 pub data StreamCredit<Id: Owned> { stream: Id, serial: Serial, limit: Amount }
 
+// From the sender, at any time. It asks to be told as soon as the shared limit has reached `limit`.
+// Like credit, it can be lost, repeated or reordered.
+pub data Request { limit: Amount }
+
 // From the sender, after a stream's data. The total counts all that was sent, so that the receiver
 // can free the shared credit of any data that never arrived.
 pub data Closing<Id: Owned> { stream: Id, serial: Serial, total: Amount }

@@ -1,7 +1,7 @@
 // The sending side, which spends credit and never sends without it.
 import ./amount { Amount, max_total }
 import ./line { Line, Place, Turn }
-import ./messages { Closing, Credit, Opening, Serial }
+import ./messages { Closing, Credit, Opening, Request, Serial }
 
 // Which window has too little credit for a send.
 pub type Shortage = stream | shared | both
@@ -291,6 +291,13 @@ pub fn Sender.next_in_line(self) -> Turn<Id>? { @queue.next_turn() }
 
 // The streams in line, front first. It looks at every one of them.
 pub fn Sender.line(self) -> List<Place<Id>> { @queue.places(@shared.credit()) }
+
+// The message that asks for the shared limit which would make the first unready stream in line
+// ready. It's none if no stream in line is unready, or if that limit would pass the largest total.
+pub fn Sender.request(self) -> Request? {
+  shortfall = try @queue.shortfall(@shared.credit())
+  Request { limit: try @shared.limit.checked_add(shortfall) }
+}
 
 // The streams that have waited for `stall_after` or longer and still can't send, in no particular
 // order. It looks at every open stream, so call it on a timer.

@@ -1,5 +1,5 @@
 // Streams taking turns at the shared window, as a user sees it.
-import credit { Amount, Sender, Stall, StreamCredit, Turn }
+import credit { Amount, Request, Sender, Stall, StreamCredit, Turn }
 
 const names: List<Text> = ["a", "b", "c"]
 
@@ -38,15 +38,16 @@ test "shared credit is set aside for the line, and only the rest is free" {
   sender.wait_in_line("a", 30, start)
   sender.wait_in_line("b", 5, start)
   expect listed(sender) == "a 20/30, b 0/5" and sender.next_in_line() is none
-  expect available(sender) == "20 0 0"
+  expect sender.request() == Request { limit: 30 } and available(sender) == "20 0 0"
   expect sender.send("b", 5) fails :no_credit(:shared)
   sender.send("c", 0)
 
   sender.accept(:shared(33))
   expect sender.next_in_line() == Turn { stream: "a", cost: 30 } and sender.available("b") == 3
+  expect sender.request() == Request { limit: 35 }
 
   sender.accept(:shared(40))
-  expect available(sender) == "35 10 5"
+  expect sender.request() is none and available(sender) == "35 10 5"
 
   sender.send("a", 30)
   expect listed(sender) == "b 5/5" and sender.available("c") == 5
@@ -57,13 +58,13 @@ test "a stream is in line only while its own window covers a cost above 0" {
   var sender = sender_with(20, [10, 100, 100])
   sender.wait_in_line("a", 30, start)
   sender.wait_in_line("c", 0, start)
-  expect listed(sender) == "" and sender.available("b") == 20
+  expect listed(sender) == "" and sender.request() is none and sender.available("b") == 20
 
   sender.wait_in_line("b", 15, start)
   expect stalled(sender, start + 5s) == "a:both:5s"
 
   raise_limit_of_a(edit sender, 30)
-  expect listed(sender) == "b 15/15, a 5/30"
+  expect listed(sender) == "b 15/15, a 5/30" and sender.request() == Request { limit: 45 }
 
   sender.wait_in_line("c", 1, start + 5s)
   for limit in [30, 50] { raise_limit_of_a(edit sender, limit) }
@@ -90,7 +91,7 @@ test "waiting for more, or a smaller send, goes to the back and keeps the clock"
   expect listed(sender) == "b 10/10, c 10/10, a 0/13"
 
   sender.send("b", 4)
-  expect listed(sender) == "c 10/10, a 6/13, b 0/10"
+  expect listed(sender) == "c 10/10, a 6/13, b 0/10" and sender.request() == Request { limit: 27 }
   expect stalled(sender, start + 5s) == "a:shared:5s b:shared:5s"
 }
 
@@ -124,7 +125,7 @@ test "costs may add up to more than the largest total" {
   var sender = sender_with(most, [most, most, most])
   for stream in names { sender.wait_in_line(stream, most, Clock.monotonic()) }
   expect listed(sender) == "a {most}/{most}, b 0/{most}, c 0/{most}"
-  expect sender.next_in_line() == Turn { stream: "a", cost: most }
+  expect sender.next_in_line() == Turn { stream: "a", cost: most } and sender.request() is none
   _ = sender.close("a")
   expect sender.next_in_line() == Turn { stream: "b", cost: most }
   sender.stop_waiting("b")
@@ -140,4 +141,14 @@ test "a smaller send takes a stream out of line if its own window no longer cove
   expect listed(sender) == "b 15/15" and stalled(sender, start + 5s) == "a:both:5s"
   raise_limit_of_a(edit sender, 11)
   expect listed(sender) == "b 15/15, a 4/10"
+}
+
+test "a request may reach the largest total, but not pass it" {
+  most = Int.max_value()
+  var sender = sender_with(10, [most, most, most])
+  sender.send("c", 7)
+  sender.wait_in_line("a", most - 7, Clock.monotonic())
+  expect sender.request() == Request { limit: most }
+  sender.wait_in_line("a", most - 6, Clock.monotonic())
+  expect sender.request() is none and listed(sender) == "a 3/{most - 6}"
 }

@@ -1,5 +1,5 @@
 // What a user of the package writes.
-import credit { Closing, Credit, Opening, Receiver, Sender, StreamCredit }
+import credit { Closing, Credit, Opening, Receiver, Request, Sender, StreamCredit }
 import json { Json }
 
 test "the example in README.md" {
@@ -30,6 +30,7 @@ type Frame =
   | opening(Opening<Connection>)
   | granted(Credit<Connection>)
   | closing(Closing<Connection>)
+  | request(Request)
 
 Frame is Json
 
@@ -48,6 +49,12 @@ test "a record can identify a stream, and messages can travel as JSON" {
 test "a negative limit is refused as it's read" {
   expect json.decode<Frame>(`{"granted":{"shared":1}}`) == :granted(:shared(1))
   expect json.decode<Frame>(`{"granted":{"shared":-1}}`) fails _
+}
+
+test "a request can travel as JSON, and a negative one is refused as it's read" {
+  text = json.encode(Frame.request(Request { limit: 7 }))
+  expect json.decode<Frame>(text) == :request(Request { limit: 7 })
+  expect json.decode<Frame>(text.replace("7", "-7")) fails _
 }
 
 test "a negative serial, stream limit or total is refused as it's read" {
