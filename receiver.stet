@@ -1,7 +1,7 @@
 // The receiving side, which sets room aside and grants credit for it.
 import random
 import ./amount { Amount }
-import ./messages { Closing, Credit, Opening, Serial, StreamCredit }
+import ./messages { Closing, Credit, Opening, Request, Serial, StreamCredit }
 import ./window { Window }
 
 pub type ReceiverError =
@@ -42,6 +42,12 @@ pub type Receiver<Id: Key + Copy + Owned> {
   // The streams to announce next, so that finding them doesn't take a look at every stream.
   due: Set<Id>,
   repeat_every: Duration,
+
+  // The shared limit that was last announced. The window's own record of it is cleared by a resize.
+  internal readonly last_shared_limit: Amount,
+
+  // The lowest request that no announcement has reached.
+  internal readonly requested: Amount?,
 
   // When `announcements` next has to be called, even if nothing else happens.
   pub readonly next_repeat: MonotonicTime,
@@ -105,6 +111,8 @@ pub fn Receiver.new(shared_size: Amount, repeat_every: Duration) -> Receiver<Id>
     streams: Map(),
     due: Set(),
     repeat_every,
+    last_shared_limit: 0,
+    requested: none,
     next_repeat: MonotonicTime.distant_past(),
   }
 }
@@ -261,14 +269,24 @@ pub fn Receiver.resize_shared(edit self, size: Amount) {
   @shared.resize(size)
 }
 
+// Takes in a request from the sender, so that the shared limit is announced as soon as it has
+// reached that. One that's already been answered is ignored, and only the lowest is remembered.
+pub fn Receiver.accept(edit self, request: Request) {
+  if request.limit > @last_shared_limit {
+    @requested = min(request.limit, @requested else request.limit)
+  }
+}
+
 // Returns the credit to carry to the sender now, which is often none. Call it after each change or
 // batch of changes, and at `next_repeat`. Nothing is acknowledged, so every window is announced
 // again at each repeat. Carry the messages in order if you can, since the shared limit comes first.
 pub fn Receiver.announcements(edit self, now: MonotonicTime) -> List<Credit<Id>> {
   spec is_repeat = now >= old @next_repeat
+  spec is_request_reached = old @requested is some(limit) and (old @shared).limit() >= limit
 
   claim every credit in result { @is_current(credit) }
-  claim result.has(:shared(@shared.limit())) == (is_repeat or (old @shared).is_worth_announcing())
+  claim result.has(:shared(@shared.limit()))
+    == (is_repeat or (old @shared).is_worth_announcing() or is_request_reached)
   claim every id, before in old @streams {
     result.has(before.credit(id))
       == (before.is_open and (is_repeat or before.window.is_worth_announcing()))
@@ -298,7 +316,12 @@ pub fn Receiver.announcements(edit self, now: MonotonicTime) -> List<Credit<Id>>
   if repeats { @next_repeat = now + @repeat_every }
 
   var credits = List<Credit<Id>>()
-  if repeats or @shared.is_due() { credits.push(:shared(@shared.announce())) }
+  answers_request = @requested is some(limit) and limit <= @shared.limit()
+  if answers_request { @requested = none }
+  if repeats or answers_request or @shared.is_due() {
+    @last_shared_limit = @shared.announce()
+    credits.push(:shared(@last_shared_limit))
+  }
 
   due = replace(edit @due, Set())
   streams = if repeats { @streams.keys() } else { due.into_list() }

@@ -250,3 +250,60 @@ test "a repeat leads with the shared limit, and every window turns up in every l
 ) {
   check_places(streams, Clock.monotonic() + start * 1s, 1us + extra_micros * 1us)
 }
+
+// A shared window of 100 that was announced at `start`, since when 45 has arrived and been
+// consumed.
+fn receiver_with_freed_room(start: MonotonicTime) -> Receiver<Text> {
+  var receiver = Receiver<Text>.new(100, 1s)
+  receiver.open(Opening { stream: "a", serial: 0 }, 200)
+  _ = receiver.announcements(start)
+  pass_through(edit receiver, 45)
+  receiver
+}
+
+fn pass_through(edit receiver: Receiver<Text>, cost: Amount) {
+  receiver.receive("a", cost)
+  receiver.consume("a", cost)
+}
+
+test "the shared limit is announced once it has reached the lowest unanswered request" {
+  start = Clock.monotonic()
+  var receiver = receiver_with_freed_room(start)
+  expect announced(edit receiver, start + 100ms) == ""
+  for limit in [160, 140, 100] { receiver.accept(Request { limit }) }
+  expect announced(edit receiver, start + 200ms) == "shared=145"
+
+  for limit in [140, 160] { receiver.accept(Request { limit }) }
+  pass_through(edit receiver, 14)
+  expect announced(edit receiver, start + 300ms) == ""
+  expect announced(edit receiver, start + 1s) == "a=259 shared=159 shared=159"
+  pass_through(edit receiver, 1)
+  expect announced(edit receiver, start + 1100ms) == "shared=160"
+  expect announced(edit receiver, start + 1200ms) == ""
+}
+
+test "a repeat that reaches a request makes the receiver forget it" {
+  start = Clock.monotonic()
+  var receiver = receiver_with_freed_room(start)
+  receiver.accept(Request { limit: 145 })
+  expect announced(edit receiver, start + 1s) == "a=245 shared=145 shared=145"
+  pass_through(edit receiver, 1)
+  expect announced(edit receiver, start + 1s) == ""
+}
+
+test "an answered request is still ignored after a resize, so it can't displace a new one" {
+  start = Clock.monotonic()
+  var receiver = receiver_with_freed_room(start)
+  receiver.resize_shared(100)
+  for limit in [100, 146] { receiver.accept(Request { limit }) }
+  expect announced(edit receiver, start) == "shared=145"
+  pass_through(edit receiver, 1)
+  expect announced(edit receiver, start) == "shared=146"
+}
+
+test "a request changes no window, however much it asks for" {
+  var receiver = receiver_with_freed_room(Clock.monotonic())
+  before = copy receiver
+  receiver.accept(Request { limit: each(0, 145, Int.max_value()) })
+  expect receiver.shared == before.shared and receiver.streams == before.streams
+}

@@ -1,5 +1,5 @@
 // Streams taking turns at the shared window, as a user sees it.
-import credit { Amount, Request, Sender, Stall, StreamCredit, Turn }
+import credit { Amount, Receiver, Request, Sender, Stall, StreamCredit, Turn }
 
 const names: List<Text> = ["a", "b", "c"]
 
@@ -151,4 +151,63 @@ test "a request may reach the largest total, but not pass it" {
   expect sender.request() == Request { limit: most }
   sender.wait_in_line("a", most - 6, Clock.monotonic())
   expect sender.request() is none and listed(sender) == "a 3/{most - 6}"
+}
+
+// A small queue has filled a shared window of 100 with jobs of 5, and a big one has jobs of 30.
+// Each lines up again when it has sent. Returns the turns that were taken, and when.
+fn print_jobs(duration: Duration, carries_requests: Bool) -> List<(Duration, Turn<Text>)> {
+  start = Clock.monotonic()
+  var sender = Sender<Text>.new(5s), receiver = Receiver<Text>.new(100, 1s)
+  for stream in ["small", "big"] { receiver.open(sender.open(stream), size: 200) }
+  for message in receiver.announcements(start) { sender.accept(message) }
+
+  // Whose each 5 in the buffer is, oldest first.
+  var buffer = Deque<Text>()
+  for _ in 0..20 {
+    sender.send("small", 5)
+    receiver.receive("small", 5)
+    buffer.push_back("small")
+  }
+
+  sender.wait_in_line("big", 30, start)
+  sender.wait_in_line("small", 5, start)
+
+  var turns = List<(Duration, Turn<Text>)>(), elapsed = 0s
+  while elapsed < duration {
+    elapsed += 10ms
+    now = start + elapsed
+    if buffer.pop_front() is some(oldest) { receiver.consume(oldest, 5) }
+    if carries_requests and sender.request() is some(request) { receiver.accept(request) }
+    for message in receiver.announcements(now) { sender.accept(message) }
+    while sender.next_in_line() is some(turn) {
+      sender.send(turn.stream, turn.cost)
+      receiver.receive(turn.stream, turn.cost)
+      for _ in 0..turn.cost / 5 { buffer.push_back(turn.stream) }
+      sender.wait_in_line(turn.stream, turn.cost, now)
+      turns.push((elapsed, turn))
+    }
+  }
+
+  turns
+}
+
+fn alternates(turns: [(Duration, Turn<Text>)]) -> Bool {
+  streams = List<Text>.filled_by(turns.size, at => if at % 2 == 0 { "big" } else { "small" })
+  turns.map(((_, turn)) => turn.stream) == streams
+}
+
+test "a large job takes turns with a busy queue of small ones" {
+  turns = print_jobs(700ms, carries_requests: true)
+  expect turns[0] == (60ms, Turn { stream: "big", cost: 30 })
+  expect turns[1] == (70ms, Turn { stream: "small", cost: 5 })
+  expect turns.size == 20 and alternates(turns)
+}
+
+test "each stream gets its turn even if every request is lost" {
+  var earlier = 0
+  for seconds in 1..=5 {
+    turns = print_jobs(seconds * 1s, carries_requests: false)
+    expect turns.size >= earlier + 2 and alternates(turns)
+    earlier = turns.size
+  }
 }
