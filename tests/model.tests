@@ -1,6 +1,8 @@
 // Runs a sender and a receiver over an unreliable network, as a user would, beside a plain model
 // that follows SPEC.md's words and calls nothing of the package's.
-import credit { Closing, Credit, Opening, Receiver, Sender, Shortage, Stall, StreamCredit }
+import credit {
+  Closing, Credit, Opening, Place, Receiver, Request, Sender, Shortage, Stall, StreamCredit, Turn,
+}
 import random
 
 const repeat_every = 1s
@@ -48,9 +50,9 @@ fn ModelWindow.drain(edit self, amount: Int) {
 }
 
 // The limit to announce, if README.md says that it's time to.
-fn ModelWindow.announce(edit self, is_repeat: Bool) -> Int? {
+fn ModelWindow.announce(edit self, is_forced: Bool) -> Int? {
   would_double = @untold > 0 and @free >= 2 * (@free - @untold)
-  if not (is_repeat or @is_resized or would_double) { return none }
+  if not (is_forced or @is_resized or would_double) { return none }
   @untold = 0
   @is_resized = false
   @granted
@@ -68,6 +70,7 @@ data ModelStream {
   serial: Int? = none,
   allowance: ModelAllowance = ModelAllowance {},
   wait: (Int, MonotonicTime)? = none,
+  waits_in_line: Bool = false,
 
   in_flight: List<Message> = [],
 
@@ -89,6 +92,12 @@ data World {
   streams: Map<Text, ModelStream>,
   allowance: ModelAllowance = ModelAllowance {},
   shared: ModelWindow,
+  line: List<Text> = [],
+
+  // Every request that the sender has made, and the receiver's side of them.
+  requests: List<Request> = [],
+  last_announced: Int = 0,
+  remembered: Int? = none,
 }
 
 fn World.new(size: Int) -> World {
@@ -101,9 +110,49 @@ fn World.new(size: Int) -> World {
   }
 }
 
+fn World.belongs_in_line(self, name: Str) -> Bool {
+  stream = @streams[name]
+  stream.waits_in_line and stream.wait is some((cost, _)) and 0 < cost <= stream.allowance.left()
+}
+
+// Called after every step. Those that no longer belong in line leave, and the others join the back.
+fn World.mend_line(edit self) {
+  @line = @line.filter(name => @belongs_in_line(name))
+  for name in names {
+    if @belongs_in_line(name) { @line.push_unique(name) }
+  }
+}
+
+// Hands out the unspent shared credit from the front of the line.
+fn World.places(self) -> List<Place<Text>> {
+  var places = List<Place<Text>>(), left = @allowance.left()
+  for name in @line {
+    cost = @streams[name].wait?.0 else panic("it's in line without a wait")
+    places.push(Place { stream: name, cost, set_aside: min(cost, left) })
+    left -= min(cost, left)
+  }
+
+  places
+}
+
+// All of the unspent shared credit but what's set aside for other streams.
+fn World.shared_left_for(self, name: Str) -> Int {
+  @allowance.left() - @places().sum(place => if place.stream == name { 0 } else { place.set_aside })
+}
+
+fn World.request(self) -> Request? {
+  var limit = @allowance.sent
+  for place in @places() {
+    limit += place.cost
+    if place.set_aside < place.cost { return Request { limit } }
+  }
+
+  none
+}
+
 fn World.shortage(self, name: Str, cost: Int) -> Shortage? {
   is_stream_short = cost > @streams[name].allowance.left()
-  if cost > @allowance.left() {
+  if cost > @shared_left_for(name) {
     return if is_stream_short { :both } else { :shared }
   }
 
@@ -124,18 +173,26 @@ fn World.open_or_close(edit self, name: Text) {
   }
 }
 
-fn World.send(edit self, name: Text, cost: Int) {
-  if @streams[name].serial is none { return }
-  shortage = @shortage(name, cost)
+fn World.wait(edit self, name: Text, cost: Int, in_line: Bool) {
   edit stream = @streams[name]
-  if shortage is some(window) {
+  if stream.serial is none { return }
+  if in_line { @sender.wait_in_line(name, cost, @now) } else { @sender.wait(name, cost, @now) }
+  if stream.wait is some((before, _)) and cost > before { @line.retain(other => other != name) }
+  stream.wait = (cost, stream.wait?.1 else @now)
+  stream.waits_in_line = in_line
+}
+
+fn World.send(edit self, name: Text, cost: Int, may_line_up: Bool) {
+  if @streams[name].serial is none { return }
+  if @shortage(name, cost) is some(window) {
     expect @sender.send(name, cost) fails :no_credit(blamed) and blamed == window
-    @sender.wait(name, cost, @now)
-    stream.wait = (cost, stream.wait?.1 else @now)
+    @wait(name, cost, may_line_up)
     return
   }
 
   @sender.send(name, cost)
+  if cost > 0 { @line.retain(other => other != name) }
+  edit stream = @streams[name]
   stream.allowance.sent += cost
   @allowance.sent += cost
   if stream.wait is some((wanted, _)) and cost >= max(wanted, 1) { stream.wait = none }
@@ -205,8 +262,11 @@ fn World.announce(edit self) {
   if is_repeat { @last_repeat = @now }
 
   var expected = List<Credit<Text>>()
-  shared_limit = @shared.announce(is_repeat)
+  is_reached = @remembered is some(wanted) and @shared.granted >= wanted
+  shared_limit = @shared.announce(is_repeat or is_reached)
   if shared_limit is some(limit) {
+    @last_announced = limit
+    if @remembered is some(wanted) and limit >= wanted { @remembered = none }
     expected.push(:shared(limit))
     if is_repeat { expected.push(:shared(limit)) }
   }
@@ -239,11 +299,36 @@ fn World.hear(edit self, message: Credit<Text>) {
   }
 }
 
-fn World.step(edit self, edit rng: random.Rng) {
+fn World.hear_request(edit self, request: Request) {
+  @receiver.accept(request)
+  if request.limit <= @last_announced { return }
+  if @remembered is some(lowest) and lowest < request.limit { return }
+  @remembered = request.limit
+}
+
+fn World.step_in_line(edit self, edit rng: random.Rng) {
+  name = names[rng.below(names.size)]
+  match rng.below(10) {
+    0..=3 => @wait(name, rng.below(9), in_line: true)
+    4 => @wait(name, rng.below(9), in_line: false)
+    5 => if @sender.next_in_line() is some(turn) { @send(turn.stream, turn.cost, true) }
+    6..=7 => if @sender.request() is some(request) {
+      @requests.push(request)
+      if rng.below(4) > 0 { @hear_request(request) }
+    }
+    // Any request can come again, and a broken sender might ask for anything.
+    8 => if rng.choice(@requests) is some(request) { @hear_request(request) }
+    else => @hear_request(Request { limit: @last_announced + rng.below(6) })
+  }
+}
+
+fn World.step(edit self, edit rng: random.Rng, uses_line: Bool) {
+  if uses_line and rng.below(3) == 0 { return @step_in_line(edit rng) }
+
   name = names[rng.below(names.size)]
   match rng.below(25) {
     0 => @open_or_close(name)
-    1..=5 => @send(name, rng.below(6))
+    1..=5 => @send(name, rng.below(6), uses_line and rng.below(4) > 0)
     6..=10 => @deliver(name, rng.below(12), rng.below(20) == 0)
     11..=13 => @consume(name, 1 + rng.below(4), rng.below(8))
     14 => @resize(name, rng.below(12))
@@ -268,6 +353,14 @@ fn World.check(self) {
   expect @receiver.shared.buffered == @shared.held
   expect @receiver.shared.room == @shared.held + @shared.free
 
+  places = @places()
+  expect @sender.line() == places and @sender.request() == @request()
+  if places.first() is some(front) and front.set_aside == front.cost {
+    expect @sender.next_in_line() == Turn { stream: front.stream, cost: front.cost }
+  } else {
+    expect @sender.next_in_line() is none
+  }
+
   stalls = @sender.stalls(@now)
   for name, stream in @streams {
     window = @receiver.window(name)
@@ -277,7 +370,7 @@ fn World.check(self) {
     expect (window?.buffered else 0) == stream.window.held
     expect (window?.room else 0) == stream.window.held + stream.window.free
 
-    available = stream.serial.map(_ => min(stream.allowance.left(), @allowance.left()))
+    available = stream.serial.map(_ => min(stream.allowance.left(), @shared_left_for(name)))
     expect @sender.available(name) == available
 
     var expected = List<Stall<Text>>()
@@ -302,14 +395,26 @@ fn World.settle(edit self) {
   for message in @receiver.announcements(@now + repeat_every) { @hear(message) }
 }
 
-test "both sides agree with a plain model, and no shared credit goes missing" (seed: u32) {
+fn run(seed: u32, uses_line: Bool) {
   var rng = random.new(seed), world = World(15)
   for _ in 0..500 {
-    world.step(edit rng)
+    world.step(edit rng, uses_line)
+    world.mend_line()
     world.check()
   }
 
   world.settle()
+  world.mend_line()
   world.check()
   expect world.allowance.left() == world.shared.free >= world.shared.size
+}
+
+test "both sides agree with a plain model, and no shared credit goes missing" (seed: u32) {
+  run(seed, uses_line: false)
+}
+
+test "both sides agree with a plain model when streams wait in line and ask for credit" (
+  seed: u32,
+) {
+  run(seed, uses_line: true)
 }

@@ -1,0 +1,63 @@
+// Serves a line of 200,000 streams. It would take minutes if any call but listing looked at the
+// whole line. Build it to see the times.
+import credit { Request, Sender, StreamCredit, Turn }
+
+const streams = 200_000
+
+// Every stream is in line for 1, with no shared credit.
+fn lined_up(now: MonotonicTime) -> Sender<Int> {
+  var sender = Sender<Int>.new(stall_after: 5s)
+  for stream in 0..streams {
+    opening = sender.open(stream)
+    sender.accept(:stream(StreamCredit { stream, serial: opening.serial, limit: 1 }))
+    sender.wait_in_line(stream, 1, now)
+  }
+
+  sender
+}
+
+fn serve_every_second_stream() {
+  var sender = lined_up(Clock.monotonic())
+  for stream in 1..streams by 2 { _ = sender.close(stream) }
+  for limit in 1..=streams / 2 {
+    if sender.request() != (Request { limit }) { panic("the request is wrong") }
+    sender.accept(:shared(limit))
+    stream = 2 * (limit - 1)
+    if sender.next_in_line() != (Turn { stream, cost: 1 }) { panic("a stream is out of turn") }
+    sender.send(stream, 1)
+  }
+
+  if not sender.line().is_empty() { panic("a stream was left in line") }
+}
+
+// Half of the line is ready, so each call is about a stream that's far from both of its ends.
+fn work_in_the_middle() {
+  now = Clock.monotonic()
+  var sender = lined_up(now)
+  half = streams / 2
+  sender.accept(:shared(half))
+  if sender.stalls(now + 5s).size != half { panic("the stalls are wrong") }
+  if sender.line().sum(place => place.set_aside) != half { panic("the listing is wrong") }
+
+  // Each stream that gives up its place makes the first unready one ready.
+  for stream in half - 1..streams - 1 {
+    if sender.available(stream + 1) != 0 { panic("an unready stream has credit") }
+    if sender.request() != (Request { limit: half + 1 }) { panic("the request is wrong") }
+    sender.stop_waiting(stream)
+    sender.wait_in_line(stream, 1, now)
+    if sender.available(stream + 1) != 1 { panic("credit wasn't passed on") }
+  }
+}
+
+fn main() {
+  within_two_seconds("serve every second stream", () => serve_every_second_stream())
+  within_two_seconds("work in the middle", () => work_in_the_middle())
+}
+
+fn within_two_seconds<E>(name: Str, work: fn() fails E) fails E {
+  start = Clock.monotonic()
+  work()
+  elapsed = Clock.monotonic() - start
+  Console.print("{name}: {elapsed}")
+  if elapsed >= 2s { panic("that took too long") }
+}
