@@ -18,7 +18,16 @@ pub data Turn<Id: Owned> { stream: Id, cost: Amount }
 pub data Place<Id: Owned> { stream: Id, cost: Amount, set_aside: Amount }
 
 // The line is doubly linked, so that a stream can leave from anywhere in it.
-internal data Entry<Id: Owned> { cost: Amount, is_ready: Bool, ahead: Id?, behind: Id? }
+internal data Entry<Id: Owned> {
+  cost: Amount,
+  is_ready: Bool,
+  ahead: Id?,
+  behind: Id?,
+  rank: ProofOnly<Rank>,
+}
+
+// For the proofs, places are numbered as they're taken, and the line is in order of those numbers.
+internal spec data Rank { value: Int }
 
 // Wherever a method takes `credit`, that's all of the sender's unspent shared credit.
 internal type Line<Id: Key + Copy + Owned> {
@@ -29,15 +38,63 @@ internal type Line<Id: Key + Copy + Owned> {
 
   // The ready streams' costs, added up.
   held: Amount,
+  next_rank: ProofOnly<Rank>,
 }
+  claim every _, entry in @entries { entry.cost > 0 and 0 <= entry.rank.value < @next_rank.value }
+  claim @next_rank.value >= 0
+  claim every a, first in @entries {
+    every b, second in @entries { a == b or first.rank.value != second.rank.value }
+  }
+
+  // The links follow the ranks.
+  claim is_first_after(@entries, @front, -1)
+  claim is_last_before(@entries, @back, @next_rank.value)
+  claim every _, entry in @entries { is_first_after(@entries, entry.behind, entry.rank.value) }
+  claim every _, entry in @entries { is_last_before(@entries, entry.ahead, entry.rank.value) }
+
+  claim are_ready_until(@entries, @first_unready)
+  claim @held == @entries.values().sum(entry => entry.held())
 
 internal fn Line.new() -> Line<Id> {
-  Line { entries: Map(), front: none, back: none, first_unready: none, held: 0 }
+  claim result.is_empty() and result.is_shared_out(0)
+
+  Line {
+    entries: Map(),
+    front: none,
+    back: none,
+    first_unready: none,
+    held: 0,
+    next_rank: proof_only(Rank { value: 0 }),
+  }
 }
 
 // Has a stream be in line for `cost`, or out of it if that's none, and sets credit aside anew. The
 // stream keeps any place that it had unless its cost has gone up.
 internal fn Line.update(edit self, stream: Id, cost: Amount?, credit: Amount) {
+  proved require cost != 0 and @held <= credit
+  claim @is_shared_out(credit) and @cost_of(stream) == cost
+  claim every id: Id {
+    id == stream or @keeps_place(id, old self) and @cost_of(id) == (old self).cost_of(id)
+  }
+
+  claim if cost is some(wanted) {
+    if (old self).cost_of(stream) is some(before) and wanted <= before {
+      @keeps_place(stream, old self)
+    } else {
+      @is_at_back(stream)
+    }
+  }
+
+  // No stream that keeps its place has more to wait for than it had.
+  claim every id, _ in @entries {
+    if id != stream or @keeps_place(id, old self) {
+      @cost_ahead_of(id) <= (old self).cost_ahead_of(id)
+    }
+  }
+
+  claim @total_cost()
+    == (old self).total_cost() - ((old self).cost_of(stream) else 0) + (cost else 0)
+
   match cost {
     none => @leave(stream)
     some(wanted) => if edit @entries.get(stream) is some(entry) and wanted <= entry.cost {
@@ -53,7 +110,14 @@ internal fn Line.update(edit self, stream: Id, cost: Amount?, credit: Amount) {
 }
 
 fn Line.join(edit self, stream: Id, cost: Amount) {
-  @entries[stream] = Entry { cost, is_ready: false, ahead: @back, behind: none }
+  proved require cost > 0 and not @entries.has(stream)
+  claim @cost_of(stream) == cost and @entries[stream].rank.value == old @next_rank.value
+  claim @held == old @held and @same_others(stream, old self)
+  claim every id, _ in old @entries { @cost_ahead_of(id) == (old self).cost_ahead_of(id) }
+  claim @total_cost() == (old self).total_cost() + cost
+
+  @entries[stream] = Entry { cost, is_ready: false, ahead: @back, behind: none, rank: @next_rank }
+  @next_rank = proof_only(Rank { value: @next_rank.value + 1 })
   if @back is some(last) { @entries[last].behind = stream } else { @front = stream }
   @back = stream
   if @first_unready is none { @first_unready = stream }
@@ -61,7 +125,21 @@ fn Line.join(edit self, stream: Id, cost: Amount) {
 
 // Takes a stream out of line, if it's in it. What it held isn't passed on until `share_out`.
 internal fn Line.leave(edit self, stream: Id) {
+  spec cost = (old self).cost_of(stream) else 0
+
+  claim not @entries.has(stream) and @same_others(stream, old self)
+  claim @held == old @held - ((old @entries).get(stream)?.held() else 0)
+  claim @next_rank == old @next_rank
+  claim @total_cost() == (old self).total_cost() - cost
+  claim every id, _ in @entries {
+    @cost_ahead_of(id)
+      == (old self).cost_ahead_of(id) - if (old self).is_ahead(stream, id) { cost } else { 0 }
+  }
+
   entry = @entries.swap_remove(stream) else return
+  spec left = entry
+  prove if entry.ahead is some(ahead) { ahead != stream and @entries.has(ahead) }
+  prove if entry.behind is some(behind) { behind != stream and @entries.has(behind) }
   match entry.ahead {
     some(ahead) => @entries[ahead].behind = entry.behind
     none => @front = entry.behind
@@ -72,13 +150,55 @@ internal fn Line.leave(edit self, stream: Id) {
     none => @back = entry.ahead
   }
 
+  prove every id, after in @entries {
+    (old @entries).get(id) is some(was)
+      and id != stream
+      and after.rank.value == was.rank.value
+      and after.cost == was.cost
+      and after.is_ready == was.is_ready
+      and after.behind == (if left.ahead == id { left.behind } else { was.behind })
+      and after.ahead == (if left.behind == id { left.ahead } else { was.ahead })
+  }
+
+  prove every id, _ in old @entries { id == stream or @entries.has(id) }
+  prove every id, was in old @entries { (was.behind == stream) == (left.ahead == id) }
+  prove every id, was in old @entries { (was.ahead == stream) == (left.behind == id) }
+  prove every _, after in @entries { is_first_after(@entries, after.behind, after.rank.value) }
+  prove every _, after in @entries { is_last_before(@entries, after.ahead, after.rank.value) }
+
   if entry.is_ready { @held -= entry.cost }
   if @first_unready == stream { @first_unready = entry.behind }
 }
 
 // Makes streams ready, from the front, for as long as the credit covers them.
 internal fn Line.share_out(edit self, credit: Amount) {
+  proved require @held <= credit
+  claim @is_shared_out(credit) and @next_rank == old @next_rank
+  claim every id: Id {
+    @keeps_place(id, old self) and @cost_of(id) == (old self).cost_of(id)
+  }
+
+  claim every id, _ in @entries { @cost_ahead_of(id) == (old self).cost_ahead_of(id) }
+  claim @total_cost() == (old self).total_cost()
+
   while @first_unready is some(stream) {
+    invariant every id, _ in @entries { @cost_ahead_of(id) == (old self).cost_ahead_of(id) }
+    invariant @total_cost() == (old self).total_cost()
+    invariant @held <= credit
+    invariant every id: Id {
+      @keeps_place(id, old self) and @cost_of(id) == (old self).cost_of(id)
+    }
+
+    invariant is_first_after(@entries, @front, -1)
+    invariant is_last_before(@entries, @back, @next_rank.value)
+    invariant every _, entry in @entries {
+      is_first_after(@entries, entry.behind, entry.rank.value)
+    }
+
+    invariant every _, entry in @entries { is_last_before(@entries, entry.ahead, entry.rank.value) }
+    invariant are_ready_until(@entries, @first_unready)
+    invariant @held == @entries.values().sum(entry => entry.held())
+
     edit entry = @entries[stream]
     if entry.cost > credit - @held { return }
     entry.is_ready = true
@@ -87,18 +207,40 @@ internal fn Line.share_out(edit self, credit: Amount) {
   }
 }
 
-fn Line.set_aside(self, stream: Id, credit: Amount) -> Amount {
+internal fn Line.set_aside(self, stream: Id, credit: Amount) -> Amount {
+  proved require @is_shared_out(credit)
+  claim result == @share_of(stream, credit)
+
   entry = @entries.get(stream) else return 0
   if entry.is_ready { entry.cost } else if @first_unready == stream { credit - @held } else { 0 }
 }
 
 // The credit that isn't set aside for any stream.
 fn Line.free(self, credit: Amount) -> Amount {
+  proved require @is_shared_out(credit)
+  claim result == max(credit - @total_cost(), 0)
+
   if @first_unready is none { credit - @held } else { 0 }
 }
 
 // The credit that a stream may spend, whether or not it's in line.
 internal fn Line.usable_by(self, stream: Id, credit: Amount) -> Amount {
+  proved require @is_shared_out(credit)
+  claim result == @share_of(stream, credit) + max(credit - @total_cost(), 0)
+  claim result <= credit
+
+  // A stream that has nobody behind it gets just what the others leave, and any other gets no less.
+  spec cost = @cost_of(stream) else 0
+  spec left = max(credit - (@total_cost() - cost), 0)
+
+  claim result >= left and if cost == 0 or @is_at_back(stream) { result == left }
+
+  // Spending it takes nothing from another stream, since those behind get this one's cost instead.
+  claim every id, entry in @entries {
+    spare = max(credit - @cost_ahead_of(id) - entry.cost, 0)
+    id == stream or result <= spare + if @is_ahead(stream, id) { cost } else { 0 }
+  }
+
   @set_aside(stream, credit) + @free(credit)
 }
 
@@ -111,17 +253,151 @@ internal fn Line.next_turn(self) -> Turn<Id>? {
 
 // How much more credit the first unready stream needs, or none if there's no such stream.
 internal fn Line.shortfall(self, credit: Amount) -> Amount? {
+  proved require @is_shared_out(credit)
+  claim (result is none) == (@total_cost() <= credit)
+  claim every id, entry in @entries {
+    if @is_first_unready(id, credit) { result == @cost_ahead_of(id) + entry.cost - credit }
+  }
+
   @entries[try @first_unready].cost - (credit - @held)
 }
 
 // The whole line, front first.
 internal fn Line.places(self, credit: Amount) -> List<Place<Id>> {
+  proved require @is_shared_out(credit)
+
+  claim @is_listed_in_order(result, credit)
+  claim every id, _ in @entries {
+    any place in result { place.stream == id }
+  }
+
   var places = List<Place<Id>>(), next = @front
+  spec var last_rank = -1
   while next is some(stream) {
+    invariant is_first_after(@entries, next, last_rank)
+    invariant @is_listed_in_order(places, credit)
+    invariant every place in places { @entries[place.stream].rank.value <= last_rank }
+    invariant every id, entry in @entries {
+      entry.rank.value > last_rank or any place in places { place.stream == id }
+    }
+
     entry = @entries[stream]
     places.push(Place { stream, cost: entry.cost, set_aside: @set_aside(stream, credit) })
     next = entry.behind
+    spec last_rank = entry.rank.value
   }
 
   places
+}
+
+// The claims above are written in terms of these definitions.
+
+spec fn Entry.held(self) -> Int {
+  if @is_ready { @cost } else { 0 }
+}
+
+// Whether a link leads to the nearest entry after a rank, or is none as there's no such entry.
+spec fn is_first_after<Id: Key + Copy + Owned>(
+  entries: Map<Id, Entry<Id>>,
+  link: Id?,
+  rank: Int,
+) -> Bool {
+  match link {
+    some(id) => entries.get(id) is some(nearest)
+      and nearest.rank.value > rank
+      and every _, other in entries {
+        other.rank.value <= rank or other.rank.value >= nearest.rank.value
+      }
+    none => every _, other in entries { other.rank.value <= rank }
+  }
+}
+
+spec fn is_last_before<Id: Key + Copy + Owned>(
+  entries: Map<Id, Entry<Id>>,
+  link: Id?,
+  rank: Int,
+) -> Bool {
+  match link {
+    some(id) => entries.get(id) is some(nearest)
+      and nearest.rank.value < rank
+      and every _, other in entries {
+        other.rank.value >= rank or other.rank.value <= nearest.rank.value
+      }
+    none => every _, other in entries { other.rank.value >= rank }
+  }
+}
+
+spec fn are_ready_until<Id: Key + Copy + Owned>(entries: Map<Id, Entry<Id>>, link: Id?) -> Bool {
+  match link {
+    some(id) => entries.get(id) is some(first)
+      and every _, entry in entries { entry.is_ready == (entry.rank.value < first.rank.value) }
+    none => every _, entry in entries { entry.is_ready }
+  }
+}
+
+// The credit covers the ready streams, and wouldn't cover one more.
+internal spec fn Line.is_shared_out(self, credit: Int) -> Bool {
+  @held <= credit
+    and if @first_unready is some(id) {
+      @entries.get(id) is some(entry) and @held + entry.cost > credit
+    }
+}
+
+internal spec fn Line.is_empty(self) -> Bool { @entries.is_empty() }
+
+internal spec fn Line.cost_of(self, stream: Id) -> Amount? { @entries.get(stream)?.cost }
+
+internal spec fn Line.total_cost(self) -> Int { @entries.values().sum(entry => entry.cost) }
+
+internal spec fn Line.cost_ahead_of(self, stream: Id) -> Int {
+  own = @entries.get(stream) else return 0
+  @entries.values().sum(entry => if entry.rank.value < own.rank.value { entry.cost } else { 0 })
+}
+
+// The rule as README.md gives it: a stream gets its cost, or all that those ahead of it have left.
+internal spec fn Line.share_of(self, stream: Id, credit: Int) -> Int {
+  min(@cost_of(stream) else 0, max(credit - @cost_ahead_of(stream), 0))
+}
+
+internal spec fn Line.is_first_unready(self, stream: Id, credit: Int) -> Bool {
+  @cost_of(stream) is some(cost) and 0 <= credit - @cost_ahead_of(stream) < cost
+}
+
+// Whether both streams are in line, with the first nearer to the front.
+internal spec fn Line.is_ahead(self, stream: Id, other: Id) -> Bool {
+  @entries.get(stream) is some(first)
+    and @entries.get(other) is some(second)
+    and first.rank.value < second.rank.value
+}
+
+internal spec fn Line.is_at_front(self, stream: Id) -> Bool {
+  @entries.has(stream)
+    and every other, _ in @entries { other == stream or @is_ahead(stream, other) }
+}
+
+internal spec fn Line.is_at_back(self, stream: Id) -> Bool {
+  @entries.has(stream)
+    and every other, _ in @entries { other == stream or @is_ahead(other, stream) }
+}
+
+internal spec fn Line.is_listed_in_order(self, places: [Place<Id>], credit: Int) -> Bool {
+  (every place in places {
+    @cost_of(place.stream) == place.cost and place.set_aside == @share_of(place.stream, credit)
+  }) and every at in 1..places.size { @is_ahead(places[at - 1].stream, places[at].stream) }
+}
+
+// The stream is in line just if it was before, in the same place, and is still ready if it was.
+internal spec fn Line.keeps_place(self, stream: Id, before: Line<Id>) -> Bool {
+  match before.entries.get(stream) {
+    some(was) => @entries.get(stream) is some(entry)
+      and entry.rank.value == was.rank.value
+      and (entry.is_ready or not was.is_ready)
+    none => not @entries.has(stream)
+  }
+}
+
+spec fn Line.same_others(self, stream: Id, before: Line<Id>) -> Bool {
+  every id: Id {
+    id == stream or (@keeps_place(id, before) and @cost_of(id) == before.cost_of(id))
+  }
 }

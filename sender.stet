@@ -43,6 +43,13 @@ internal data Stream { serial: Serial, allowance: Allowance = Allowance {}, wait
 // The cost that a stream is in line for, or none if it doesn't belong in line. One whose own window
 // is short stays out, since it couldn't spend what was set aside for it.
 fn Stream.cost_in_line(self) -> Amount? {
+  claim (result is not none)
+    == (@wait is some(waiting)
+      and waiting.kind is :in_line
+      and waiting.cost > 0
+      and @allowance.sent + waiting.cost <= @allowance.limit)
+  claim result is none or result == @wait?.cost
+
   wait = try @wait
   if wait.kind == :in_line and 0 < wait.cost <= @allowance.credit() { wait.cost } else { none }
 }
@@ -61,6 +68,15 @@ pub type Sender<Id: Key + Copy + Owned> {
         after.serial == before.serial and after.allowance.limit >= before.allowance.limit
       }
     }
+  }
+
+  // The line has just the streams that belong in it, and credit is always set aside for them.
+  claim every id: Id { @queue.cost_of(id) == @streams.get(id)?.cost_in_line() }
+  claim @queue.is_shared_out(@shared.credit())
+
+  // Only a stream's own calls can cost it its place, or any of what's set aside for it.
+  claim every pub method except [close, send, wait, wait_in_line, stop_waiting] {
+    every id, _ in old @streams { @holds_place(id, old self) }
   }
 
   claim every pub method { @stall_after == old @stall_after }
@@ -110,6 +126,7 @@ pub fn Sender.close(edit self, stream: Id) -> Closing<Id> fails SenderError {
   claim if (old @streams).has(stream) { succeeds } else { fails :not_open }
   claim if succeeds { @available(stream) is none } else { identical(self, old self) }
   claim @shared == old @shared and @same_other_streams(stream, old self)
+  claim @others_hold_places(stream, old self)
 
   state = @streams.swap_remove(stream) else fail :not_open
   @queue.update(stream, none, @shared.credit())
@@ -147,6 +164,10 @@ pub fn Sender.accept(edit self, credit: Credit<Id>) {
   // Only sending ends a wait, since another stream may get to the credit first.
   claim every id: Id { @wait_of(id) == (old self).wait_of(id) }
 
+  claim every id: Id {
+    if @is_in_line(id) and not (old self).is_in_line(id) { @queue.is_at_back(id) }
+  }
+
   match credit {
     :shared(limit) => {
       @shared.limit = max(@shared.limit, limit)
@@ -176,6 +197,11 @@ pub fn Sender.available(self, stream: Id) -> Amount? {
 }
 
 fn Sender.shared_credit_for(self, stream: Id) -> Amount {
+  spec unspent = @shared.limit - @shared.sent
+
+  claim result == @queue.share_of(stream, unspent) + max(unspent - @queue.total_cost(), 0)
+  claim if @queue.is_empty() { result == unspent }
+
   @queue.usable_by(stream, @shared.credit())
 }
 
@@ -189,7 +215,7 @@ pub fn Sender.send(edit self, stream: Id, cost: Amount) fails SenderError {
   // A stream that was in line has less still if the rest of its credit passes to others.
   claim if succeeds {
     left = ((old self).available(stream) else 0) - cost
-    was_in_line = (old @streams)[stream].cost_in_line() is not none
+    was_in_line = (old self).is_in_line(stream)
     @available(stream) is some(most)
       and (most == left or (most < left and was_in_line and cost > 0))
   }
@@ -209,7 +235,17 @@ pub fn Sender.send(edit self, stream: Id, cost: Amount) fails SenderError {
       and @streams[stream].allowance.has_spent(cost, (old @streams)[stream].allowance)
   }
 
-  claim @same_other_streams(stream, old self)
+  claim @same_other_streams(stream, old self) and @others_hold_places(stream, old self)
+
+  // A ready stream's send succeeds, and any send of more than 0 ends its turn.
+  claim if (old @queue).cost_of(stream) is some(wanted)
+      and cost <= wanted
+      and (old self).set_aside_for(stream) == wanted {
+    succeeds
+  }
+
+  claim if cost == 0 { identical(self, old self) }
+  claim if succeeds and cost > 0 and @is_in_line(stream) { @queue.is_at_back(stream) }
 
   // A wait ends only with one send of all that it's for, and never with a send of 0.
   claim every id: Id {
@@ -242,6 +278,7 @@ pub fn Sender.wait(edit self, stream: Id, cost: Amount, now: MonotonicTime) fail
   claim if (old @streams).has(stream) { succeeds } else { fails :not_open }
   claim if fails { identical(self, old self) }
   claim @same_credit(old self) and @same_other_streams(stream, old self)
+  claim @others_hold_places(stream, old self)
   claim if succeeds {
     @wait_of(stream)
       == Wait { cost, kind: :plain, since: (old self).wait_of(stream)?.since else now }
@@ -258,9 +295,18 @@ pub fn Sender.wait_in_line(edit self, stream: Id, cost: Amount, now: MonotonicTi
   claim if (old @streams).has(stream) { succeeds } else { fails :not_open }
   claim if fails { identical(self, old self) }
   claim @same_credit(old self) and @same_other_streams(stream, old self)
+  claim @others_hold_places(stream, old self)
   claim if succeeds {
     @wait_of(stream)
       == Wait { cost, kind: :in_line, since: (old self).wait_of(stream)?.since else now }
+  }
+
+  claim if @is_in_line(stream) {
+    if (old @queue).cost_of(stream) is some(before) and cost <= before {
+      @holds_place(stream, old self)
+    } else {
+      @queue.is_at_back(stream)
+    }
   }
 
   @set_wait(stream, cost, :in_line, now)
@@ -278,6 +324,7 @@ pub fn Sender.stop_waiting(edit self, stream: Id) fails SenderError {
   claim if (old @streams).has(stream) { succeeds } else { fails :not_open }
   claim if fails { identical(self, old self) }
   claim @same_credit(old self) and @same_other_streams(stream, old self)
+  claim @others_hold_places(stream, old self)
   claim @wait_of(stream) is none
 
   edit state = @streams.get(stream) else fail :not_open
@@ -287,14 +334,51 @@ pub fn Sender.stop_waiting(edit self, stream: Id) fails SenderError {
 
 // The stream at the front of the line and its cost, if all of that is set aside for it. Sending
 // that cost then succeeds.
-pub fn Sender.next_in_line(self) -> Turn<Id>? { @queue.next_turn() }
+pub fn Sender.next_in_line(self) -> Turn<Id>? {
+  claim if result is some(turn) {
+    @queue.is_at_front(turn.stream)
+      and @queue.cost_of(turn.stream) == turn.cost
+      and @set_aside_for(turn.stream) == turn.cost
+      and @available(turn.stream) is some(most)
+      and most >= turn.cost
+  }
+
+  claim every id: Id {
+    if @queue.is_at_front(id) and @queue.cost_of(id) is some(cost) and cost <= @shared.credit() {
+      result is not none
+    }
+  }
+
+  @queue.next_turn()
+}
 
 // The streams in line, front first. It looks at every one of them.
-pub fn Sender.line(self) -> List<Place<Id>> { @queue.places(@shared.credit()) }
+pub fn Sender.line(self) -> List<Place<Id>> {
+  claim @queue.is_listed_in_order(result, @shared.credit())
+  claim every id: Id {
+    if @is_in_line(id) {
+      any place in result { place.stream == id }
+    }
+  }
+
+  @queue.places(@shared.credit())
+}
 
 // The message that asks for the shared limit which would make the first unready stream in line
 // ready. It's none if no stream in line is unready, or if that limit would pass the largest total.
 pub fn Sender.request(self) -> Request? {
+  claim if @queue.total_cost() <= @shared.credit() { result is none }
+  claim every id: Id {
+    if @queue.is_first_unready(id, @shared.credit()) and @queue.cost_of(id) is some(cost) {
+      needed = @shared.sent + @queue.cost_ahead_of(id) + cost
+      if needed > Int.max_value() {
+        result is none
+      } else {
+        result is some(request) and request.limit == needed
+      }
+    }
+  }
+
   shortfall = try @queue.shortfall(@shared.credit())
   Request { limit: try @shared.limit.checked_add(shortfall) }
 }
@@ -356,6 +440,26 @@ spec fn Sender.same_credit(self, before: Sender<Id>) -> Bool {
 // No other stream was opened or closed, and each has the same credit and the same wait.
 spec fn Sender.same_other_streams(self, stream: Id, before: Sender<Id>) -> Bool {
   every id: Id { id == stream or @streams.get(id) == before.streams.get(id) }
+}
+
+spec fn Sender.is_in_line(self, stream: Id) -> Bool { @queue.cost_of(stream) is not none }
+
+spec fn Sender.set_aside_for(self, stream: Id) -> Int { @queue.set_aside(stream, @shared.credit()) }
+
+// A stream that was in line still is, with no new stream ahead of it. It has as much set aside as
+// it had, or else all of a cost that it has lowered.
+spec fn Sender.holds_place(self, stream: Id, before: Sender<Id>) -> Bool {
+  if before.is_in_line(stream) {
+    @queue.cost_of(stream) is some(cost)
+      and @set_aside_for(stream) >= min(before.set_aside_for(stream), cost)
+      and every other: Id {
+        not @queue.is_ahead(other, stream) or before.queue.is_ahead(other, stream)
+      }
+  }
+}
+
+spec fn Sender.others_hold_places(self, stream: Id, before: Sender<Id>) -> Bool {
+  every id: Id { id == stream or @holds_place(id, before) }
 }
 
 spec fn Sender.wait_of(self, stream: Id) -> Wait? { (try @streams.get(stream)).wait }

@@ -35,7 +35,9 @@ test "a refused send changes nothing" {
   sender.send("a", 9)
   before = copy sender
   expect sender.send(each("a", "b", "c"), each(7, 11, max_total)) fails _
-  expect sender == before
+  expect sender.shared == before.shared and sender.streams == before.streams
+  expect sender.next_serial == before.next_serial and sender.stall_after == before.stall_after
+  expect sender.line() == before.line()
 }
 
 test "the highest limit counts, in any order and however often it comes" (limits: List<u8>) {
