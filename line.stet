@@ -42,9 +42,7 @@ internal type Line<Id: Key + Copy + Owned> {
 }
   claim every _, entry in @entries { entry.cost > 0 and 0 <= entry.rank.value < @next_rank.value }
   claim @next_rank.value >= 0
-  claim every a, first in @entries {
-    every b, second in @entries { a == b or first.rank.value != second.rank.value }
-  }
+  claim have_distinct_ranks(@entries)
 
   // The links follow the ranks.
   claim is_first_after(@entries, @front, -1)
@@ -53,7 +51,7 @@ internal type Line<Id: Key + Copy + Owned> {
   claim every _, entry in @entries { is_last_before(@entries, entry.ahead, entry.rank.value) }
 
   claim are_ready_until(@entries, @first_unready)
-  claim @held == @entries.values().sum(entry => entry.held())
+  claim @held == held_by(@entries)
 
 internal fn Line.new() -> Line<Id> {
   claim result.is_empty() and result.is_shared_out(0)
@@ -97,16 +95,38 @@ internal fn Line.update(edit self, stream: Id, cost: Amount?, credit: Amount) {
 
   match cost {
     none => @leave(stream)
-    some(wanted) => if edit @entries.get(stream) is some(entry) and wanted <= entry.cost {
-      if entry.is_ready { @held -= entry.cost - wanted }
-      entry.cost = wanted
+    some(wanted) => if @entries.get(stream) is some(entry) and wanted <= entry.cost {
+      @lower(stream, wanted)
     } else {
       @leave(stream)
+      prove every id, _ in @entries { @cost_ahead_of(id) <= (old self).cost_ahead_of(id) }
       @join(stream, wanted)
+      prove not @keeps_place(stream, old self)
+    }
+  }
+
+  prove every id, _ in @entries {
+    if id != stream or @keeps_place(id, old self) {
+      @cost_ahead_of(id) <= (old self).cost_ahead_of(id)
     }
   }
 
   @share_out(credit)
+}
+
+fn Line.lower(edit self, stream: Id, cost: Amount) {
+  proved require @cost_of(stream) is some(before) and 0 < cost <= before
+  claim @cost_of(stream) == cost and @keeps_place(stream, old self)
+  claim @held <= old @held and @next_rank == old @next_rank and @same_others(stream, old self)
+  claim every id, _ in @entries { @cost_ahead_of(id) <= (old self).cost_ahead_of(id) }
+  claim @total_cost() == (old self).total_cost() - (old @entries)[stream].cost + cost
+
+  edit entry = @entries[stream]
+  if entry.is_ready { @held -= entry.cost - cost }
+  entry.cost = cost
+  prove every _, was in old @entries {
+    cost_before(@entries, was.rank.value) <= cost_before(old @entries, was.rank.value)
+  }
 }
 
 fn Line.join(edit self, stream: Id, cost: Amount) {
@@ -121,6 +141,9 @@ fn Line.join(edit self, stream: Id, cost: Amount) {
   if @back is some(last) { @entries[last].behind = stream } else { @front = stream }
   @back = stream
   if @first_unready is none { @first_unready = stream }
+  prove every _, was in old @entries {
+    cost_before(@entries, was.rank.value) == cost_before(old @entries, was.rank.value)
+  }
 }
 
 // Takes a stream out of line, if it's in it. What it held isn't passed on until `share_out`.
@@ -136,38 +159,33 @@ internal fn Line.leave(edit self, stream: Id) {
       == (old self).cost_ahead_of(id) - if (old self).is_ahead(stream, id) { cost } else { 0 }
   }
 
-  entry = @entries.swap_remove(stream) else return
-  spec left = entry
-  prove if entry.ahead is some(ahead) { ahead != stream and @entries.has(ahead) }
-  prove if entry.behind is some(behind) { behind != stream and @entries.has(behind) }
-  match entry.ahead {
-    some(ahead) => @entries[ahead].behind = entry.behind
-    none => @front = entry.behind
-  }
-
-  match entry.behind {
-    some(behind) => @entries[behind].ahead = entry.ahead
-    none => @back = entry.ahead
-  }
-
-  prove every id, after in @entries {
-    (old @entries).get(id) is some(was)
-      and id != stream
-      and after.rank.value == was.rank.value
-      and after.cost == was.cost
-      and after.is_ready == was.is_ready
-      and after.behind == (if left.ahead == id { left.behind } else { was.behind })
-      and after.ahead == (if left.behind == id { left.ahead } else { was.ahead })
-  }
-
-  prove every id, _ in old @entries { id == stream or @entries.has(id) }
-  prove every id, was in old @entries { (was.behind == stream) == (left.ahead == id) }
-  prove every id, was in old @entries { (was.ahead == stream) == (left.behind == id) }
-  prove every _, after in @entries { is_first_after(@entries, after.behind, after.rank.value) }
-  prove every _, after in @entries { is_last_before(@entries, after.ahead, after.rank.value) }
-
-  if entry.is_ready { @held -= entry.cost }
+  if not @entries.has(stream) { return }
+  entry = unlink(edit @entries, stream)
+  proof links_close_up(old @entries, @entries, stream)
+  if entry.ahead is none { @front = entry.behind }
+  if entry.behind is none { @back = entry.ahead }
   if @first_unready == stream { @first_unready = entry.behind }
+  if entry.is_ready { @held -= entry.cost }
+}
+
+// Removes a stream's entry, and links its neighbors to each other.
+fn unlink<Id: Key + Copy + Owned>(edit entries: Map<Id, Entry<Id>>, stream: Id) -> Entry<Id> {
+  proved require entries.get(stream) is some(entry)
+    and (if entry.ahead is some(ahead) { ahead != stream and entries.has(ahead) })
+    and (if entry.behind is some(behind) { behind != stream and entries.has(behind) })
+  claim result == (old entries)[stream] and is_unlinked(old entries, entries, stream)
+  claim held_by(entries) == held_by(old entries) - result.held()
+  claim total_cost(entries) == total_cost(old entries) - result.cost
+  claim every _, was in old entries {
+    rank = was.rank.value
+    cost_before(entries, rank) == cost_before(old entries, rank) - result.cost_before(rank)
+  }
+
+  entry = entries[stream]
+  _ = entries.swap_remove(stream)
+  if entry.ahead is some(ahead) { entries[ahead].behind = entry.behind }
+  if entry.behind is some(behind) { entries[behind].ahead = entry.ahead }
+  entry
 }
 
 // Makes streams ready, from the front, for as long as the credit covers them.
@@ -182,7 +200,10 @@ internal fn Line.share_out(edit self, credit: Amount) {
   claim @total_cost() == (old self).total_cost()
 
   while @first_unready is some(stream) {
-    invariant every id, _ in @entries { @cost_ahead_of(id) == (old self).cost_ahead_of(id) }
+    invariant every _, was in old @entries {
+      cost_before(@entries, was.rank.value) == cost_before(old @entries, was.rank.value)
+    }
+
     invariant @total_cost() == (old self).total_cost()
     invariant @held <= credit
     invariant every id: Id {
@@ -197,7 +218,7 @@ internal fn Line.share_out(edit self, credit: Amount) {
 
     invariant every _, entry in @entries { is_last_before(@entries, entry.ahead, entry.rank.value) }
     invariant are_ready_until(@entries, @first_unready)
-    invariant @held == @entries.values().sum(entry => entry.held())
+    invariant @held == held_by(@entries)
 
     edit entry = @entries[stream]
     if entry.cost > credit - @held { return }
@@ -296,6 +317,62 @@ spec fn Entry.held(self) -> Int {
   if @is_ready { @cost } else { 0 }
 }
 
+spec fn Entry.cost_before(self, rank: Int) -> Int {
+  if @rank.value < rank { @cost } else { 0 }
+}
+
+spec fn held_by<Id: Key + Copy + Owned>(entries: Map<Id, Entry<Id>>) -> Int {
+  entries.values().sum(entry => entry.held())
+}
+
+spec fn total_cost<Id: Key + Copy + Owned>(entries: Map<Id, Entry<Id>>) -> Int {
+  entries.values().sum(entry => entry.cost)
+}
+
+spec fn cost_before<Id: Key + Copy + Owned>(entries: Map<Id, Entry<Id>>, rank: Int) -> Int {
+  entries.values().sum(entry => entry.cost_before(rank))
+}
+
+spec fn have_distinct_ranks<Id: Key + Copy + Owned>(entries: Map<Id, Entry<Id>>) -> Bool {
+  every a, first in entries {
+    every b, second in entries { a == b or first.rank.value != second.rank.value }
+  }
+}
+
+// Whether the stream's entry has gone, and all else is the same but for the links that led to it.
+spec fn is_unlinked<Id: Key + Copy + Owned>(
+  before: Map<Id, Entry<Id>>,
+  after: Map<Id, Entry<Id>>,
+  stream: Id,
+) -> Bool {
+  left = before.get(stream) else return false
+  (every id, _ in before { id == stream or after.has(id) }) and every id, entry in after {
+    before.get(id) is some(was)
+      and id != stream
+      and entry.rank.value == was.rank.value
+      and entry.cost == was.cost
+      and entry.is_ready == was.is_ready
+      and entry.behind == (if left.ahead == id { left.behind } else { was.behind })
+      and entry.ahead == (if left.behind == id { left.ahead } else { was.ahead })
+  }
+}
+
+proof fn links_close_up<Id: Key + Copy + Owned>(
+  before: Map<Id, Entry<Id>>,
+  after: Map<Id, Entry<Id>>,
+  stream: Id,
+) {
+  require have_distinct_ranks(before) and is_unlinked(before, after, stream)
+  require every _, was in before { is_first_after(before, was.behind, was.rank.value) }
+  require every _, was in before { is_last_before(before, was.ahead, was.rank.value) }
+  claim every _, entry in after { is_first_after(after, entry.behind, entry.rank.value) }
+  claim every _, entry in after { is_last_before(after, entry.ahead, entry.rank.value) }
+
+  left = before[stream]
+  prove every id, was in before { (was.behind == stream) == (left.ahead == id) }
+  prove every id, was in before { (was.ahead == stream) == (left.behind == id) }
+}
+
 // Whether a link leads to the nearest entry after a rank, or is none as there's no such entry.
 spec fn is_first_after<Id: Key + Copy + Owned>(
   entries: Map<Id, Entry<Id>>,
@@ -347,11 +424,12 @@ internal spec fn Line.is_empty(self) -> Bool { @entries.is_empty() }
 
 internal spec fn Line.cost_of(self, stream: Id) -> Amount? { @entries.get(stream)?.cost }
 
-internal spec fn Line.total_cost(self) -> Int { @entries.values().sum(entry => entry.cost) }
+internal spec fn Line.total_cost(self) -> Int { total_cost(@entries) }
 
 internal spec fn Line.cost_ahead_of(self, stream: Id) -> Int {
+  opaque
   own = @entries.get(stream) else return 0
-  @entries.values().sum(entry => if entry.rank.value < own.rank.value { entry.cost } else { 0 })
+  cost_before(@entries, own.rank.value)
 }
 
 // The rule as README.md gives it: a stream gets its cost, or all that those ahead of it have left.

@@ -10,7 +10,7 @@ must not panic
 
 // If this imports the private modules instead, `stet prove` lists their loop invariants as not
 // proved.
-import ./credit { Amount, Closing, Credit, Opening, Receiver, Sender }
+import ./credit { Amount, Closing, Credit, Opening, Receiver, Request, Sender }
 
 // A stream that was closed before its opening had arrived.
 data Unopened { opening: Opening<Int>, closing: Closing<Int> }
@@ -143,6 +143,19 @@ pub fn Link.wait(edit self, stream: Int, cost: Amount, now: MonotonicTime) {
   @sender.wait(stream, cost, now) catch _ {}
 }
 
+pub fn Link.wait_in_line(edit self, stream: Int, cost: Amount, now: MonotonicTime) {
+  @sender.wait_in_line(stream, cost, now) catch _ {}
+}
+
+// The stream that's next in line sends what it's in line for.
+pub fn Link.serve_next(edit self) {
+  claim succeeds
+
+  turn = @sender.next_in_line() else return
+  @sender.send(turn.stream, turn.cost)
+  @paths[turn.stream].cost += turn.cost
+}
+
 pub fn Link.stop_waiting(edit self, stream: Int) {
   @sender.stop_waiting(stream) catch _ {}
 }
@@ -165,6 +178,46 @@ pub fn Link.resize_shared(edit self, size: Amount) { @receiver.resize_shared(siz
 
 pub fn Link.announce(edit self, now: MonotonicTime) {
   @credits.append(@receiver.announcements(now))
+}
+
+// Any request may arrive at any time, even one that the sender never made.
+pub fn Link.deliver_request(edit self, request: Request) { @receiver.accept(request) }
+
+// Once there's room for the front stream, a request that gets through, and its answer, give that
+// stream its turn without waiting for a repeat. That takes the sender to have heard the last
+// answer.
+pub fn Link.ask_for_credit(edit self, now: MonotonicTime) {
+  claim every id: Int {
+    if (old @sender).queue.is_at_front(id)
+        and (old @sender).queue.cost_of(id) is some(cost)
+        and old @sender.shared.sent + cost <= (old @receiver).shared.limit()
+        and old @sender.shared.limit >= old @receiver.last_shared_limit {
+      @sender.next_in_line() is some(turn) and turn.stream == id
+    }
+  }
+
+  spec needed = @sender.request()?.limit
+  prove every id: Int {
+    if @sender.queue.is_at_front(id) and @sender.queue.cost_of(id) is some(cost) {
+      @sender.queue.cost_ahead_of(id) == 0
+        and if @sender.shared.limit < @sender.shared.sent + cost <= Int.max_value() {
+          needed == @sender.shared.sent + cost
+        }
+    }
+  }
+
+  if @sender.request() is some(request) { @receiver.accept(request) }
+  if @receiver.announcements(now).first() is some(credit) { @sender.accept(credit) }
+  prove if needed is some(limit)
+      and old @receiver.last_shared_limit < limit <= (old @receiver).shared.limit() {
+    @sender.shared.limit >= limit
+  }
+
+  prove every id: Int {
+    if (old @sender).queue.is_at_front(id) {
+      @sender.queue.is_at_front(id) and @sender.queue.cost_of(id) == (old @sender).queue.cost_of(id)
+    }
+  }
 }
 
 pub fn Link.deliver_credit(edit self, at: Int) {
@@ -207,6 +260,19 @@ pub fn Link.catch_up(edit self, stream: Int) {
 // one message, however many streams there are.
 pub fn Link.deliver_first_credit(edit self, now: MonotonicTime) {
   claim if now >= old @receiver.next_repeat { @sender.shared.limit == @receiver.shared.limit() }
+
+  // With no request at all, a repeat to an idle pair gives the front stream its turn if it fits.
+  claim every id: Int {
+    if now >= old @receiver.next_repeat
+        and @receiver.shared.buffered == 0
+        and @paths.values().sum(path => path.cost) == 0
+        and (old @sender).queue.is_at_front(id)
+        and (old @sender).queue.cost_of(id) is some(cost)
+        and cost <= @receiver.shared.size
+        and @sender.shared.sent + cost <= Int.max_value() {
+      @sender.next_in_line() is some(turn) and turn.stream == id
+    }
+  }
 
   if @receiver.announcements(now).first() is some(credit) { @sender.accept(credit) }
 }

@@ -63,6 +63,12 @@ pub type Receiver<Id: Key + Copy + Owned> {
     @shared.announced == old @shared.announced
   }
 
+  // A request is remembered only while it's unanswered, and no other call makes it be forgotten.
+  claim @shared.announced is none or @shared.announced == @last_shared_limit
+  claim if @requested is some(limit) { limit > @last_shared_limit }
+  claim every pub method except [announcements] { @last_shared_limit == old @last_shared_limit }
+  claim every pub method except [accept, announcements] { @requested == old @requested }
+
   claim every pub method except [open, resize, announcements] {
     every id, after in @streams {
       after.window.announced == (old @streams)[id].window.announced
@@ -103,7 +109,7 @@ pub type Receiver<Id: Key + Copy + Owned> {
 // more. A lost announcement holds the sender up for about `repeat_every`.
 pub fn Receiver.new(shared_size: Amount, repeat_every: Duration) -> Receiver<Id> {
   claim result.shared.size == shared_size and result.shared.room == shared_size
-  claim result.streams.is_empty()
+  claim result.streams.is_empty() and result.last_shared_limit == 0 and result.requested is none
   claim result.repeat_every == repeat_every and result.next_repeat == MonotonicTime.distant_past()
 
   Receiver {
@@ -272,6 +278,18 @@ pub fn Receiver.resize_shared(edit self, size: Amount) {
 // Takes in a request from the sender, so that the shared limit is announced as soon as it has
 // reached that. One that's already been answered is ignored, and only the lowest is remembered.
 pub fn Receiver.accept(edit self, request: Request) {
+  spec is_answered = request.limit <= old @last_shared_limit
+  spec has_lower = old @requested is some(limit) and limit < request.limit
+
+  claim if is_answered or has_lower {
+    @requested == old @requested
+  } else {
+    @requested == request.limit
+  }
+
+  // It changes no size, room or limit.
+  claim identical(self, Receiver { ..old self, requested: @requested })
+
   if request.limit > @last_shared_limit {
     @requested = min(request.limit, @requested else request.limit)
   }
@@ -306,6 +324,12 @@ pub fn Receiver.announcements(edit self, now: MonotonicTime) -> List<Credit<Id>>
   claim every id, before in old @streams {
     @streams[id].window.announced == before.window.announced_after(result.has(before.credit(id)))
   }
+
+  claim @last_shared_limit
+    == if result.has(:shared(@shared.limit())) { @shared.limit() } else { old @last_shared_limit }
+
+  // A request is forgotten exactly when an announcement reaches it.
+  claim @requested == if is_request_reached { none } else { old @requested }
 
   claim @next_repeat == if is_repeat { now + @repeat_every } else { old @next_repeat }
 

@@ -164,9 +164,12 @@ pub fn Sender.accept(edit self, credit: Credit<Id>) {
   // Only sending ends a wait, since another stream may get to the credit first.
   claim every id: Id { @wait_of(id) == (old self).wait_of(id) }
 
+  // A stream that the credit brings into line joins at the back, so the front stays as it was.
   claim every id: Id {
     if @is_in_line(id) and not (old self).is_in_line(id) { @queue.is_at_back(id) }
   }
+
+  claim every id: Id { not (old @queue).is_at_front(id) or @queue.is_at_front(id) }
 
   match credit {
     :shared(limit) => {
