@@ -1,6 +1,6 @@
 // Serves a line of 200,000 streams. It would take minutes if any call but listing looked at the
 // whole line. Build it to see the times.
-import credit { Request, Sender, StreamCredit, Turn }
+import credit { Receiver, Request, Sender, StreamCredit, Turn }
 
 const streams = 200_000
 
@@ -49,9 +49,31 @@ fn work_in_the_middle() {
   }
 }
 
+// The shared window holds 1, and time stands still, so there's no repeat to wait for.
+fn serve_through_a_receiver() {
+  now = Clock.monotonic()
+  var sender = Sender<Int>.new(stall_after: 5s)
+  var receiver = Receiver<Int>.new(shared_size: 1, repeat_every: 1s)
+  for stream in 0..streams {
+    receiver.open(sender.open(stream), size: 1)
+    sender.wait_in_line(stream, 1, now)
+    for message in receiver.announcements(now) { sender.accept(message) }
+  }
+
+  for stream in 0..streams {
+    if sender.next_in_line() != (Turn { stream, cost: 1 }) { panic("a stream is out of turn") }
+    sender.send(stream, 1)
+    receiver.receive(stream, 1)
+    receiver.consume(stream, 1)
+    if sender.request() is some(request) { receiver.accept(request) }
+    for message in receiver.announcements(now) { sender.accept(message) }
+  }
+}
+
 fn main() {
   within_two_seconds("serve every second stream", () => serve_every_second_stream())
   within_two_seconds("work in the middle", () => work_in_the_middle())
+  within_two_seconds("serve through a receiver", () => serve_through_a_receiver())
 }
 
 fn within_two_seconds<E>(name: Str, work: fn() fails E) fails E {

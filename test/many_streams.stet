@@ -35,6 +35,8 @@ fn main() {
     if sender.stalls(now + 5s).size != streams { panic("a stall wasn't reported") }
   })
 
+  if not sender.line().is_empty() { panic("a plain wait put a stream in line") }
+
   timed("close", streams, () => {
     for stream in 0..streams { receiver.close(sender.close(stream)) }
   })
