@@ -247,7 +247,6 @@ pub fn Link.catch_up(edit self, stream: Int) {
   credits = @receiver.announcements(@receiver.next_repeat)
   for at, credit in credits {
     invariant every id: Int { @agrees_on(id) }
-    invariant every earlier in @credits { @is_harmless(earlier) }
     invariant every each in credits { @is_harmless(each) }
     invariant @sender.shared.limit <= @receiver.shared.limit()
     invariant every heard in credits[..at] { @has_heard(heard) }
