@@ -41,16 +41,5 @@
 - A stall is reported by every call of `stalls` for as long as it lasts.
 - Totals never wrap. A pair carries at most 2^63 - 1 units in its life, and a send that would pass
   that fails with `exhausted`.
-- A stream has one wait at most, plain or in line. The latest call sets its cost and kind, and keeps
-  the clock.
-- A stream is in line exactly while it waits in line for more than 0 and its own window covers that.
-  It joins at the back. Waiting again for the same or less keeps its place. Waiting for more, or a
-  send of more than 0 after which it still belongs in line, sends it to the back.
-- Unspent shared credit is set aside for the line from the front, and the rest is free. Beyond what's
-  set aside for a stream and what's free, the shared window counts as short, in refusals and stalls.
-- The request is the shared limit that would make the first unready stream ready. There's none if
-  that would pass the largest total.
-- The receiver remembers the lowest request above the shared limit that it last announced, announces
-  the shared limit once it has reached that, and then forgets it.
 - A resize doesn't make the receiver forget which shared limit it last announced. Before its first
   announcement, that limit counts as 0.

@@ -36,14 +36,19 @@ demo/main.stet is a whole program: a print server with a lossy link and a jammed
 |-|-|
 | `open(stream)`, `close(stream)` | Return an `Opening` or a `Closing` for the receiver. A closed identifier can be reused at once. |
 | `accept(credit)` | Takes in a `Credit` from the receiver. |
-| `available(stream)` | The most that the stream can send now. |
+| `available(stream)` | The most that the stream can send now: the shared credit that's set aside for it or free, within its own window. |
 | `send(stream, cost)` | Spends credit, or fails with the window that's short: `:stream`, `:shared` or `:both`. |
 | `wait(stream, cost, now)` | Starts the stall clock, which runs until the stream sends at least `cost` in one send, closes or calls `stop_waiting(stream)`. Calling it again changes the cost and keeps the clock. |
+| `wait_in_line(stream, cost, now)` | The same, and the stream takes its turn at the shared window. A stream has one wait at most, and the latest call sets its kind. |
+| `next_in_line()` | The front stream and its cost, as a `Turn`, if it's ready. |
+| `line()` | A `Place` for each stream in line, front first, with its cost and what's set aside for it. |
+| `request()` | The `Request` to carry to the receiver, if the line needs more credit. |
 | `stalls(now)` | The streams that have waited `stall_after` and still can't send what they're waiting for, each with the window responsible. |
 
 | Receiver | |
 |-|-|
 | `open(opening, size)`, `close(closing)` | Take in the sender's messages. A closed stream's data can still be consumed. |
+| `accept(request)` | Takes in a `Request` from the sender. It changes no size, room or limit. |
 | `receive(stream, cost)` | Counts data that has arrived, or fails if the sender had no credit for it. |
 | `consume(stream, amount)` | Counts data that has left the buffer. An amount of 0 always succeeds. |
 | `resize(stream, size)`, `resize_shared(size)` | A window grows at once, and shrinks as data is consumed. |
@@ -51,7 +56,9 @@ demo/main.stet is a whole program: a print server with a lossy link and a jammed
 | `window(stream)`, `shared` | A window's `size`, its `room` (the most it may have to hold) and what's `buffered`. |
 | `is_open(stream)` | Whether a stream's opening has arrived and its closing hasn't. |
 
-`stalls` and a repeat look at every stream. The rest take constant time for each stream involved.
+`stalls` and a repeat look at every stream, and `line` at every one in line. The rest take constant
+time for each stream involved. That includes each stream that a call makes ready, which happens once
+for each place that it takes in line.
 
 ## What you have to do
 - **Carry a stream's `Opening`, data and `Closing` in order, and at most once,** and those of an
@@ -65,18 +72,59 @@ demo/main.stet is a whole program: a print server with a lossy link and a jammed
   then ends the wait. Smaller sends don't add up, so a stream that waits for the whole and sends it in
   parts stays waiting, and can be reported as stalled with nothing left to send.
 - **Don't call `wait` for a small send that passes a blocked one,** such as a keepalive that's refused.
-  Only a stream's latest `wait` counts, so the keepalive would then end it.
-- **Share out the shared window.** Whichever stream sends first gets the credit, and one that isn't
-  being consumed can hold up to its own size of it.
+  Only a stream's latest wait counts, so the keepalive would then end it.
+- **Share out the shared window.** Unless streams wait in line, whichever sends first gets the credit.
+  One that isn't being consumed can hold up to its own size of it either way.
 - **Expect more data after a pause.** A stream that's resized to 0 may still send all of its free room,
   which can be more than it had been told of. With a window of 100, and 40 sent and consumed, the sender
   may know of only 60, and has 100 after the next repeat.
+
+## Taking turns
+A stream that calls `wait_in_line` is in line while its cost is above 0 and its own window covers that.
+It joins at the back. Waiting in line again for the same or less keeps its place, and for more sends it
+to the back. A send of more than 0 ends its turn, and if it's still waiting then, it goes to the back.
+
+Unspent shared credit is set aside for the line from the front: each stream gets its cost, or all
+that's left. Only the rest is free for any stream to spend. A stream is ready once its whole cost is
+set aside, and its send then succeeds.
+
+Serve the line whenever credit arrives or you've changed a wait, sent or closed a stream. Here `jobs`
+has each stream's costs, oldest first, and each stream is waiting in line for its first:
+
+    while sender.next_in_line() is some(turn) {
+      sender.send(turn.stream, turn.cost)
+      receiver.receive(turn.stream, turn.cost)
+
+      // That send ended the wait, so line up again for the stream's next job.
+      edit queue = jobs[turn.stream]
+      _ = queue.remove(0)
+      if queue.first() is some(cost) { sender.wait_in_line(turn.stream, cost, now) }
+    }
+
+    if sender.request() is some(request) { receiver.accept(request) }
+
+The line has two limits:
+- **A wait that's too large for the shared window holds up the others** until you change or end it. It
+  shows up as a stall, and so do the waits behind it.
+- **So can a ready stream that never sends.** It keeps what's set aside for it, and stays next. It
+  could send, so it isn't reported as stalled.
+
+The request asks for the shared limit that would make the first unready stream ready, so that a large
+job needn't wait for a repeat. There's none if that limit would pass the largest total. **Carry it
+after serving the line, whenever it has changed or a shared limit has arrived,** since the receiver
+remembers only the lowest request, and forgets that once it's answered. It's safe to carry it more
+often, and it may be lost, repeated or reordered. If it or its answer is lost, the line may have to
+wait for a repeat.
 
 ## When credit is announced
 A window is announced when it's new or resized, when freed room would at least double the credit that
 the sender has left, and every `repeat_every` regardless. The receiver takes what's left to be the last
 limit that it announced, less the data that has arrived. So a send of more than half of the free room
 may have to wait for a repeat, and so may any send once credit or data has been lost.
+
+The shared window is also announced when its limit has reached the request that the receiver
+remembers. That's the lowest request above the shared limit that it last announced, and any
+announcement that reaches it makes the receiver forget it.
 
 Every stream depends on the shared limit, so it's the first message whenever it's given. The rest of a
 repeat is each open stream's limit and the shared limit again, shuffled, so that a link which drops the
@@ -87,17 +135,31 @@ twice.
 - **Room.** A buffer never exceeds its room, for a stream or for all together. An open window's size is
   the last one that you asked for, and its room never grows beyond that.
 - **An obedient sender.** The receiver accepts every opening, closing and piece of data from a sender
-  that uses this package, however credit is lost, repeated or reordered, and whatever is resized or
-  reused.
+  that uses this package, however credit and requests are lost, repeated or reordered, and whatever is
+  resized or reused.
 - **Consuming.** The receiver counts as buffered just what has arrived and hasn't been consumed. Any
   part of that can be consumed, even after its stream has closed, and no more.
 - **Credit is kept.** An open window's limit never falls, on either side. A resize never lowers the
   room, and consuming lowers it by no more than what was consumed.
 - **Other streams are left alone.** A call about one stream doesn't open or close another, or change
-  its own credit, wait, size, room or buffer.
+  its own window's credit, or its wait, size, room or buffer.
 - **Opening.** A sender can open any identifier that isn't open, 2^63 - 1 times in its life.
-- **Sending.** A send succeeds exactly when the stream is open and both windows have the credit. It
-  takes just its cost from each, and a refused one changes nothing.
+- **Sending.** A send succeeds exactly when the stream is open, and both its own window and the shared
+  credit that's set aside for it or free cover the cost. It takes just that from each window, and a
+  refused one changes nothing.
+- **The line.** Just the streams that "Taking turns" says are in line, and they join, keep their places
+  and go to the back as it says. Credit is always set aside from the front. `line` lists it all in
+  order, and `next_in_line` gives the front stream exactly when it's ready.
+- **A place is safe.** While a stream keeps its place, no stream gets ahead of it, and neither a credit
+  message nor a call about another stream lessens what's set aside for it. A ready stream's send
+  succeeds.
+- **Requests.** The sender asks for just the limit that would make the first unready stream ready. The
+  receiver remembers the lowest request that it hasn't answered, until an announcement reaches it, and
+  a request changes nothing else.
+- **The front stream gets its turn** from the first message of a repeat, with no request, if nothing is
+  buffered or yet to arrive and its cost fits the shared window and the largest total. It also gets it
+  from one request and its answer, if the receiver has the room and its last shared limit got through.
+  That every stream in line reaches the front in the end is only tested.
 - **Closing.** A closed stream keeps room for just what it has buffered. The shared room only falls if
   a shrink is pending, and then by the data that never arrived, but not below the shared size.
 - **Announcing.** `announcements` gives an open window's current limit in exactly the cases above. The
@@ -109,12 +171,12 @@ twice.
   arrived, and closing a stream settles its part. With nothing buffered or yet to arrive, that repeat
   gives the sender the whole shared window, until the running total reaches the largest Int.
 - **Stalls.** A stream is reported, once, exactly when it has waited `stall_after` and still can't send
-  what it's waiting for, with the right window. Only `wait` begins a wait. Its clock runs until that
-  stream closes, calls `stop_waiting`, or makes one send of more than 0 that costs at least as much as
-  its latest `wait`. So no send can hide a stream that's stuck.
+  what it's waiting for, with the right window. Only `wait` or `wait_in_line` begins a wait. Its clock
+  runs until that stream closes, calls `stop_waiting`, or makes one send of more than 0 that costs at
+  least as much as its latest wait. So no send can hide a stream that's stuck.
 - **Errors.** Each refusal gives the error for its cause. A refused send on an open stream is
   `exhausted` if the shared total would pass the largest Int, and otherwise names the window that's
-  short.
+  short. Shared credit that's set aside for other streams counts as short, here and in stalls.
 - **Timing.** `stall_after` and `repeat_every` are, and stay, what you gave.
 - **No call panics,** given amounts that aren't negative, and enough memory. An amount from outside can
   be checked with `Amount.of(n)`.
@@ -130,7 +192,7 @@ twice.
 ## What's only tested or checked
 Other identifiers, messages as JSON and speed are only tested. So is the shuffling, which is what keeps
 loss at the same places of each repeat from starving a window. The tests include a plain model of both
-sides, and a run with 200,000 streams. A script checks that the proof run refuses a false loop
-invariant in `announcements`.
+sides, with the line and requests, and runs with 200,000 streams, in line and not. A script checks that
+the proof run refuses a false loop invariant in `announcements` or in the line's listing.
 
 Amounts are checked at run time, where you pass them in, and a negative one panics.
