@@ -1,5 +1,14 @@
 # Notes
 
+## Open question
+**May adding to a cost take credit that's set aside for a stream behind?** With a shared limit of 20,
+and a and then b ready for 10 each, a adds 5. Setting credit aside from the front, as the ticket for
+`add_to_cost` says, would leave b with 5 of its 10, and its send would fail. Rule 11 forbids that, and
+the ticket neither names the rule nor has such a case. I took its "a stream that was ready may have to
+wait for the rest" to mean the stream that adds. So just those additions fail, with
+`no_credit(:shared)`. The stream is always ready then, and can send what it's in line for. If they
+should succeed, rule 11 has to give way.
+
 ## Rules that must always hold
 1. My buffer never holds more than the room I set aside, for one stream or for all of them together.
 2. If my sender obeys, nothing it sends is turned away, however credit is lost, repeated or
@@ -18,11 +27,15 @@
 10. Loss that always hits the same places in a repeat, and spares some place after the first, starves
     no window.
 11. While my stream keeps its place in line, no stream gets ahead of it, and nothing that other streams
-    do lessens what's set aside for it. So once it's ready, its send succeeds.
+    do lessens what's set aside for it. So once it's ready, its send of that cost succeeds.
 12. If data is consumed, credit gets through, ready streams send and every cost in line fits the shared
     window, each stream in line gets its turn, even if every request is lost.
 13. A request changes no size, room or limit, and asking what's next, or for the line or the request,
     changes nothing.
+14. Adding to a cost spends no credit and changes no limit. My stream keeps its place, and an addition
+    that's refused changes nothing.
+15. Adding to a cost never restarts a stall clock, so a stuck stream is reported however often I add
+    to it.
 
 ## Other rules that a user would notice
 - Closing is the one way that room falls without data being consumed: the sender gives up the
@@ -34,8 +47,9 @@
 - Credit is granted as soon as there's room, even before it's announced. So growing a window can't be
   undone by shrinking it straight away, and a shrink keeps the credit that wasn't yet announced.
 - What a closed stream left in the buffer counts against the next stream with its identifier.
-- A send ends a wait only if that one send costs at least as much as the stream's latest wait. A
-  smaller one leaves the wait's cost and clock as they were, and smaller sends don't add up.
+- A send ends a wait only if that one send costs at least as much as the stream's latest wait, with
+  all that was added to it. A smaller one leaves the wait's cost and clock as they were, and smaller
+  sends don't add up.
 - A send that costs 0 needs no credit, and never ends a wait, even a wait for 0. Nor does credit
   arriving, since another stream may spend it first.
 - A stall is reported by every call of `stalls` for as long as it lasts.
