@@ -7,8 +7,9 @@
 //       | ready | ready |     part     |  0  |  0  |
 //       |---- held -----|
 //
-// A stream stays ready for as long as it keeps its place, so `first_unready` passes each place just
-// once. Costs are only added up once they're covered, so their sum can't overflow.
+// A stream stays ready for as long as it keeps its place and its cost isn't raised. So
+// `first_unready` passes each place just once, and at most once more for each raise. Costs are only
+// added up once they're covered, so their sum can't overflow.
 import ./amount { Amount }
 
 // A stream that's ready, and the cost that it's in line for.
@@ -127,6 +128,35 @@ fn Line.lower(edit self, stream: Id, cost: Amount) {
   prove every _, was in old @entries {
     cost_before(@entries, was.rank.value) <= cost_before(old @entries, was.rank.value)
   }
+}
+
+// Whether a stream's cost can go up by `amount` and leave the others all that's set aside for them.
+// It can if the free credit covers that, or if those behind it have nothing to lose.
+internal fn Line.can_raise(self, stream: Id, amount: Amount, credit: Amount) -> Bool {
+  proved require @is_shared_out(credit) and @entries.has(stream)
+
+  next = @entries[stream].behind else return true
+  amount <= @free(credit) or @set_aside(next, credit) == 0
+}
+
+// Adds to a stream's cost, and keeps its place.
+internal fn Line.raise(edit self, stream: Id, amount: Amount, credit: Amount) {
+  proved require @is_shared_out(credit)
+  proved require @cost_of(stream) is some(cost) and cost + amount <= Int.max_value()
+  proved require @can_raise(stream, amount, credit)
+
+  is_covered = amount <= @free(credit)
+  edit entry = @entries[stream]
+  if entry.is_ready and is_covered {
+    @held += amount
+  } else if entry.is_ready {
+    // Those behind it have nothing, so it was the last of the ready streams.
+    entry.is_ready = false
+    @held -= entry.cost
+    @first_unready = stream
+  }
+
+  entry.cost += amount
 }
 
 fn Line.join(edit self, stream: Id, cost: Amount) {

@@ -55,3 +55,24 @@ test "the front stream has its turn once its whole cost is set aside" {
   line.share_out(10)
   expect line.next_turn() == Turn { stream: "a", cost: 10 }
 }
+
+test "a raised cost keeps its place, and is covered by the free credit or waits for the rest" {
+  (credit, stream, amount, expected) = each(
+    (34, "a", 4, "a 14/14, b 10/10, c 10/10"),
+    (34, "c", 5, "a 10/10, b 10/10, c 14/15"),
+    (20, "b", 1, "a 10/10, b 10/11, c 0/10"),
+    (15, "a", 0, "a 10/10, b 5/10, c 0/10"),
+    (15, "b", 1, "a 10/10, b 5/11, c 0/10"),
+    (15, "c", 1, "a 10/10, b 5/10, c 0/11"),
+  )
+
+  var line = line_of_three(credit)
+  expect line.can_raise(stream, amount, credit)
+  line.raise(stream, amount, credit)
+  expect listed(line, credit) == expected
+}
+
+test "a cost can't be raised with credit that's set aside for a stream behind" {
+  (credit, stream, amount) = each((11, "a", 1), (20, "a", 1), (21, "b", 1), (34, "a", 5))
+  expect not line_of_three(credit).can_raise(stream, amount, credit)
+}
