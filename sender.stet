@@ -15,6 +15,7 @@ pub type SenderError =
   | no_credit(Shortage)
   // A running total would pass the largest Int, so no amount of waiting would help.
   | exhausted
+  | not_in_line
 
 SenderError is Shown {
   fn text(self) -> Text {
@@ -25,6 +26,7 @@ SenderError is Shown {
       :no_credit(:shared) => "the shared window has too little credit"
       :no_credit(:both) => "the stream's window and the shared window have too little credit"
       :exhausted => "a running total would pass the largest Int"
+      :not_in_line => "the stream isn't in line"
     }
   }
 }
@@ -83,13 +85,13 @@ pub type Sender<Id: Key + Copy + Owned> {
   claim every pub method except [open] { @next_serial == old @next_serial }
 
   // A wait begins with `wait` or `wait_in_line`, and no other call moves its clock.
-  claim every pub method except [wait, wait_in_line] {
+  claim every pub method except [wait, wait_in_line, add_to_cost] {
     every id, after in @streams { after.wait is none or after.wait == (old self).wait_of(id) }
   }
 
   // Nothing hides a stall. A stream that can't send what it's waiting for keeps its wait, cost and
   // clock alike, until the user changes that wait or gives it up.
-  claim every pub method except [wait, wait_in_line, stop_waiting, close] {
+  claim every pub method except [wait, wait_in_line, add_to_cost, stop_waiting, close] {
     every id, before in old @streams {
       if (old self).is_blocked(id) { @wait_of(id) == before.wait }
     }
@@ -320,6 +322,30 @@ fn Sender.set_wait(edit self, stream: Id, cost: Amount, kind: WaitKind, now: Mon
   edit state = @streams.get(stream) else fail :not_open
   state.wait = Wait { cost, kind, since: state.wait?.since else now }
   @queue.update(stream, state.cost_in_line(), @shared.credit())
+}
+
+// Adds to the cost that a stream is in line for. It keeps its place and its stall clock, and if it
+// was ready it may have to wait for the rest. The stream's own window has to cover the new cost.
+// An addition that would take credit that's set aside for a stream behind fails for the shared
+// window. The stream is ready then, so it can send what it's already in line for.
+pub fn Sender.add_to_cost(edit self, stream: Id, amount: Amount) fails SenderError {
+  claim if fails { identical(self, old self) }
+  claim @same_credit(old self) and @same_other_streams(stream, old self)
+  claim if succeeds {
+    (old self).wait_of(stream) is some(before)
+      and @wait_of(stream) is some(after)
+      and after.cost == before.cost + amount
+      and after.kind == before.kind
+      and after.since == before.since
+  }
+
+  edit state = @streams.get(stream) else fail :not_open
+  cost = state.cost_in_line() else fail :not_in_line
+  if amount > state.allowance.credit() - cost { fail :no_credit(:stream) }
+  if not @queue.can_raise(stream, amount, @shared.credit()) { fail :no_credit(:shared) }
+
+  state.wait = state.wait.map(wait => Wait { ..wait, cost: cost + amount })
+  @queue.raise(stream, amount, @shared.credit())
 }
 
 // Says that a stream no longer has anything to send.

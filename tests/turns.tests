@@ -211,3 +211,120 @@ test "each stream gets its turn even if every request is lost" {
     earlier = turns.size
   }
 }
+
+// The streams wait in line for these costs, "a" first.
+fn lined_up(shared: Amount, costs: [Amount], start: MonotonicTime) -> Sender<Text> {
+  var sender = sender_with(shared)
+  for at, cost in costs { sender.wait_in_line(names[at], cost, start) }
+  sender
+}
+
+fn shared_stall(stream: Text, cost: Amount) -> Stall<Text> {
+  Stall { stream, window: :shared, cost, waited: 5s }
+}
+
+fn sorted_stalls(sender: Sender<Text>, now: MonotonicTime) -> List<Stall<Text>> {
+  sender.stalls(now).sorted_by(stall => stall.stream[..])
+}
+
+test "a stream that adds to its cost keeps its place and its clock" {
+  start = Clock.monotonic()
+  var sender = lined_up(20, [30, 5, 5], start)
+  sender.add_to_cost("a", 10)
+  sender.add_to_cost("b", 2)
+  expect listed(sender) == "a 20/40, b 0/7, c 0/5" and sender.request() == Request { limit: 40 }
+  expect sorted_stalls(sender, start + 5s)
+    == [shared_stall("a", 40), shared_stall("b", 7), shared_stall("c", 5)]
+
+  sender.accept(:shared(30))
+  expect sender.next_in_line() is none
+  sender.accept(:shared(47))
+  expect listed(sender) == "a 40/40, b 7/7, c 0/5"
+  sender.send("a", 40)
+  expect sender.next_in_line() == Turn { stream: "b", cost: 7 }
+}
+
+test "free credit covers an addition, and a send has to reach the new cost" {
+  var sender = lined_up(50, [10, 10], Clock.monotonic())
+  sender.add_to_cost("a", 25)
+  expect listed(sender) == "a 35/35, b 10/10" and sender.available("c") == 5
+  expect sender.next_in_line() == Turn { stream: "a", cost: 35 }
+  sender.add_to_cost("a", 0)
+  expect listed(sender) == "a 35/35, b 10/10"
+  sender.send("a", 10)
+  expect listed(sender) == "b 10/10, a 30/35"
+}
+
+test "a ready stream that adds to its cost may have to wait for the rest" {
+  start = Clock.monotonic()
+  var sender = lined_up(20, [10, 5], start)
+  sender.add_to_cost("b", 10)
+  expect listed(sender) == "a 10/10, b 10/15" and sender.available("c") == 0
+  expect sender.next_in_line() == Turn { stream: "a", cost: 10 }
+  expect sender.request() == Request { limit: 25 }
+  expect sender.stalls(start + 5s) == [shared_stall("b", 15)]
+  sender.accept(:shared(25))
+  expect listed(sender) == "a 10/10, b 15/15" and sender.request() is none
+}
+
+test "a stream's own window has to cover an addition, and waiting for more still goes to the back" {
+  start = Clock.monotonic()
+  var sender = lined_up(20, [30, 5], start)
+  expect sender.add_to_cost("a", 71) fails :no_credit(:stream)
+  expect listed(sender) == "a 20/30, b 0/5"
+  sender.add_to_cost("a", 70)
+  expect listed(sender) == "a 20/100, b 0/5"
+  expect sender.add_to_cost("a", 1) fails :no_credit(:stream)
+  sender.wait_in_line("a", 99, start)
+  expect listed(sender) == "a 20/99, b 0/5"
+  sender.wait_in_line("a", 100, start)
+  expect listed(sender) == "b 5/5, a 15/100"
+}
+
+test "only a stream that's in line can add to its cost" {
+  start = Clock.monotonic()
+  var sender = sender_with(20)
+  sender.wait("a", 30, start)
+  sender.wait_in_line("b", 101, start)
+  for stream in names { expect sender.add_to_cost(stream, 1) fails :not_in_line }
+  expect sender.add_to_cost("c", 0) fails :not_in_line
+  expect sender.add_to_cost("d", 1) fails :not_open
+  expect listed(sender) == ""
+  expect sorted_stalls(sender, start + 5s)
+    == [shared_stall("a", 30), Stall { stream: "b", window: :both, cost: 101, waited: 5s }]
+
+  sender.wait_in_line("c", 0, start)
+  expect sender.add_to_cost("c", 1) fails :not_in_line
+}
+
+test "an addition may reach the largest total, but not pass it" {
+  most = Int.max_value()
+  var sender = sender_with(0, [most, most, most])
+  for stream in ["a", "b"] { sender.wait_in_line(stream, 1, Clock.monotonic()) }
+  expect sender.add_to_cost("a", most) fails :no_credit(:stream)
+  for stream in ["a", "b"] { sender.add_to_cost(stream, most - 1) }
+  expect listed(sender) == "a 0/{most}, b 0/{most}" and sender.request() == Request { limit: most }
+}
+
+test "an addition never takes what's set aside for a stream behind" {
+  (shared, amount, expected) =
+    each((20, 5, "a 10/10, b 10/10"), (11, 1, "a 10/10, b 1/10"), (24, 5, "a 10/10, b 10/10"))
+
+  var sender = lined_up(shared, [10, 10], Clock.monotonic())
+  expect sender.add_to_cost("a", amount) fails :no_credit(:shared)
+  expect sender.add_to_cost("a", 91) fails :no_credit(:stream)
+  sender.add_to_cost("a", 0)
+  expect listed(sender) == expected and sender.next_in_line() == Turn { stream: "a", cost: 10 }
+  sender.send("b", min(shared - 10, 10))
+  sender.send("a", 10)
+}
+
+test "a stuck stream is reported however often it adds to its cost" {
+  start = Clock.monotonic()
+  var sender = lined_up(20, [30], start)
+  for second in 1..=60 {
+    waited = second * 1s
+    sender.add_to_cost("a", 1)
+    expect stalled(sender, start + waited) == if second < 5 { "" } else { "a:shared:{waited}" }
+  }
+}
