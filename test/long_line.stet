@@ -1,15 +1,15 @@
 // Serves a line of 200,000 streams. It would take minutes if any call but listing looked at the
 // whole line. Build it to see the times.
-import credit { Receiver, Request, Sender, StreamCredit, Turn }
+import credit { Amount, Receiver, Request, Sender, StreamCredit, Turn }
 
 const streams = 200_000
 
 // Every stream is in line for 1, with no shared credit.
-fn lined_up(now: MonotonicTime) -> Sender<Int> {
+fn lined_up(now: MonotonicTime, own_limit: Amount = 1) -> Sender<Int> {
   var sender = Sender<Int>.new(stall_after: 5s)
   for stream in 0..streams {
     opening = sender.open(stream)
-    sender.accept(:stream(StreamCredit { stream, serial: opening.serial, limit: 1 }))
+    sender.accept(:stream(StreamCredit { stream, serial: opening.serial, limit: own_limit }))
     sender.wait_in_line(stream, 1, now)
   }
 
@@ -70,10 +70,35 @@ fn serve_through_a_receiver() {
   }
 }
 
+fn add_to_every_cost() {
+  var sender = lined_up(Clock.monotonic(), own_limit: 2)
+  for stream in reverse 0..streams { sender.add_to_cost(stream, 1) }
+  for stream in 0..streams {
+    sender.accept(:shared(2 * (stream + 1)))
+    if sender.next_in_line() != (Turn { stream, cost: 2 }) { panic("a stream is out of turn") }
+    sender.send(stream, 2)
+  }
+}
+
+// The whole line is ready, and the front stream adds first the free credit and then far more.
+fn add_ahead_of_a_ready_line() {
+  var sender = lined_up(Clock.monotonic(), own_limit: 3 * streams)
+  for added in 1..=streams {
+    sender.accept(:shared(streams + added))
+    sender.add_to_cost(0, 1)
+    sender.add_to_cost(0, streams) catch :no_credit(:shared) { continue }
+    panic("credit was taken from the streams behind")
+  }
+
+  if sender.line().any(place => place.set_aside < place.cost) { panic("a stream isn't ready") }
+}
+
 fn main() {
   within_two_seconds("serve every second stream", () => serve_every_second_stream())
   within_two_seconds("work in the middle", () => work_in_the_middle())
   within_two_seconds("serve through a receiver", () => serve_through_a_receiver())
+  within_two_seconds("add to every cost", () => add_to_every_cost())
+  within_two_seconds("add ahead of a ready line", () => add_ahead_of_a_ready_line())
 }
 
 fn within_two_seconds<E>(name: Str, work: fn() fails E) fails E {

@@ -182,6 +182,37 @@ fn World.wait(edit self, name: Text, cost: Int, in_line: Bool) {
   stream.waits_in_line = in_line
 }
 
+// Tries the new cost, and takes it back if any stream would have less set aside.
+fn World.add_to_cost(edit self, name: Text, amount: Int) {
+  if @streams[name].serial is none {
+    expect @sender.add_to_cost(name, amount) fails :not_open
+    return
+  }
+
+  if not @line.has(name) {
+    expect @sender.add_to_cost(name, amount) fails :not_in_line
+    return
+  }
+
+  (cost, since) = @streams[name].wait else panic("it's in line without a wait")
+  if cost + amount > @streams[name].allowance.left() {
+    expect @sender.add_to_cost(name, amount) fails :no_credit(:stream)
+    return
+  }
+
+  before = @places()
+  @streams[name].wait = (cost + amount, since)
+  for at, place in @places() {
+    if place.set_aside < before[at].set_aside {
+      @streams[name].wait = (cost, since)
+      expect @sender.add_to_cost(name, amount) fails :no_credit(:shared)
+      return
+    }
+  }
+
+  @sender.add_to_cost(name, amount)
+}
+
 fn World.send(edit self, name: Text, cost: Int, may_line_up: Bool) {
   if @streams[name].serial is none { return }
   if @shortage(name, cost) is some(window) {
@@ -308,7 +339,7 @@ fn World.hear_request(edit self, request: Request) {
 
 fn World.step_in_line(edit self, edit rng: random.Rng) {
   name = names[rng.below(names.size)]
-  match rng.below(10) {
+  match rng.below(13) {
     0..=3 => @wait(name, rng.below(9), in_line: true)
     4 => @wait(name, rng.below(9), in_line: false)
     5 => if @sender.next_in_line() is some(turn) { @send(turn.stream, turn.cost, true) }
@@ -318,7 +349,9 @@ fn World.step_in_line(edit self, edit rng: random.Rng) {
     }
     // Any request can come again, and a broken sender might ask for anything.
     8 => if rng.choice(@requests) is some(request) { @hear_request(request) }
-    else => @hear_request(Request { limit: @last_announced + rng.below(6) })
+    9 => @hear_request(Request { limit: @last_announced + rng.below(6) })
+    10 => @add_to_cost(name, rng.below(5))
+    else => @add_to_cost(rng.choice(@line) else name, rng.below(5))
   }
 }
 
@@ -417,4 +450,23 @@ test "both sides agree with a plain model when streams wait in line and ask for 
   seed: u32,
 ) {
   run(seed, uses_line: true)
+}
+
+// A random run seldom has the whole line ready, so this tries every small one.
+test "an addition agrees with a plain model anywhere in a line, whatever credit there is" {
+  var world = World(each(0..=10))
+  for name in names {
+    world.open_or_close(name)
+    world.deliver(name, 5, false)
+  }
+
+  world.announce()
+  for message in copy world.credits { world.hear(message) }
+  for name in names { world.wait(name, 2, in_line: true) }
+  world.mend_line()
+  expect world.line == names
+
+  world.now += stall_after
+  world.add_to_cost(each("a", "b", "c"), each(0..=4))
+  world.check()
 }
