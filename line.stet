@@ -134,18 +134,69 @@ fn Line.lower(edit self, stream: Id, cost: Amount) {
 // It can if the free credit covers that, or if those behind it have nothing to lose.
 internal fn Line.can_raise(self, stream: Id, amount: Amount, credit: Amount) -> Bool {
   proved require @is_shared_out(credit) and @entries.has(stream)
+  claim result == not @would_take_from_others(stream, amount, credit)
 
   next = @entries[stream].behind else return true
+  prove every id, entry in @entries { @cost_ahead_of(id) + entry.cost <= @total_cost() }
+  prove every id, _ in @entries { @share_of(id, credit) == @set_aside(id, credit) }
+  prove if @set_aside(next, credit) == 0 {
+    every id, _ in @entries { not @is_ahead(stream, id) or @share_of(id, credit) == 0 }
+  }
+
+  // The last stream that has anything set aside would be the first to lose some.
+  spec last = match @first_unready {
+    some(id) => if @held < credit { id } else { @entries[id].ahead else id }
+    none => @back else next
+  }
+
+  prove if @set_aside(next, credit) > 0 { @is_ahead(stream, last) and @share_of(last, credit) > 0 }
+  prove if @first_unready is some(id) {
+    @cost_ahead_of(id) == @held
+  } else {
+    @total_cost() == @held
+  }
+
+  prove if @set_aside(next, credit) > 0 and @entries[last].is_ready {
+    every _, entry in @entries {
+      entry.is_ready == (entry.rank.value <= @entries[last].rank.value)
+    }
+  }
+
+  prove if @set_aside(next, credit) > 0 and @entries[last].is_ready {
+    @cost_ahead_of(last) + @entries[last].cost == @held
+  }
+
+  prove if @set_aside(next, credit) > 0 {
+    @cost_ahead_of(last) + @share_of(last, credit) == credit - @free(credit)
+  }
+
   amount <= @free(credit) or @set_aside(next, credit) == 0
 }
 
 // Adds to a stream's cost, and keeps its place.
 internal fn Line.raise(edit self, stream: Id, amount: Amount, credit: Amount) {
-  proved require @is_shared_out(credit)
-  proved require @cost_of(stream) is some(cost) and cost + amount <= Int.max_value()
+  proved require @is_shared_out(credit) and @entries.has(stream)
+  proved require @entries[stream].cost + amount <= Int.max_value()
   proved require @can_raise(stream, amount, credit)
+  claim @is_shared_out(credit) and @same_others(stream, old self)
+  claim @entries.get(stream) is some(entry)
+    and entry.cost == (old @entries)[stream].cost + amount
+    and entry.rank.value == (old @entries)[stream].rank.value
+  claim @total_cost() == (old self).total_cost() + amount
+  claim every id, _ in @entries {
+    @cost_ahead_of(id)
+      == (old self).cost_ahead_of(id) + if (old self).is_ahead(stream, id) { amount } else { 0 }
+  }
 
   is_covered = amount <= @free(credit)
+  prove if @entries[stream].is_ready and not is_covered {
+    @entries[stream].behind is none or @set_aside(@entries[stream].behind else stream, credit) == 0
+  }
+
+  prove if @entries[stream].is_ready and not is_covered {
+    @first_unready == @entries[stream].behind and @held + amount > credit
+  }
+
   edit entry = @entries[stream]
   if entry.is_ready and is_covered {
     @held += amount
@@ -157,6 +208,11 @@ internal fn Line.raise(edit self, stream: Id, amount: Amount, credit: Amount) {
   }
 
   entry.cost += amount
+  spec rank = entry.rank.value
+  prove every _, was in old @entries {
+    cost_before(@entries, was.rank.value)
+      == cost_before(old @entries, was.rank.value) + if rank < was.rank.value { amount } else { 0 }
+  }
 }
 
 fn Line.join(edit self, stream: Id, cost: Amount) {
@@ -465,6 +521,13 @@ internal spec fn Line.cost_ahead_of(self, stream: Id) -> Int {
 // The rule as README.md gives it: a stream gets its cost, or all that those ahead of it have left.
 internal spec fn Line.share_of(self, stream: Id, credit: Int) -> Int {
   min(@cost_of(stream) else 0, max(credit - @cost_ahead_of(stream), 0))
+}
+
+// Whether a stream behind this one would have less set aside if this one took `amount` more first.
+internal spec fn Line.would_take_from_others(self, stream: Id, amount: Int, credit: Int) -> Bool {
+  any id, _ in @entries {
+    @is_ahead(stream, id) and @share_of(id, credit - amount) < @share_of(id, credit)
+  }
 }
 
 internal spec fn Line.is_first_unready(self, stream: Id, credit: Int) -> Bool {

@@ -147,6 +147,10 @@ pub fn Link.wait_in_line(edit self, stream: Int, cost: Amount, now: MonotonicTim
   @sender.wait_in_line(stream, cost, now) catch _ {}
 }
 
+pub fn Link.add_to_cost(edit self, stream: Int, amount: Amount) {
+  @sender.add_to_cost(stream, amount) catch _ {}
+}
+
 // The stream that's next in line sends what it's in line for.
 pub fn Link.serve_next(edit self) {
   claim succeeds

@@ -84,7 +84,8 @@ pub type Sender<Id: Key + Copy + Owned> {
   claim every pub method { @stall_after == old @stall_after }
   claim every pub method except [open] { @next_serial == old @next_serial }
 
-  // A wait begins with `wait` or `wait_in_line`, and no other call moves its clock.
+  // A wait begins with `wait` or `wait_in_line`, and no other call moves its clock. This claim and
+  // the next leave out `add_to_cost`, which claims that it changes a wait's cost and nothing else.
   claim every pub method except [wait, wait_in_line, add_to_cost] {
     every id, after in @streams { after.wait is none or after.wait == (old self).wait_of(id) }
   }
@@ -329,8 +330,24 @@ fn Sender.set_wait(edit self, stream: Id, cost: Amount, kind: WaitKind, now: Mon
 // An addition that would take credit that's set aside for a stream behind fails for the shared
 // window. The stream is ready then, so it can send what it's already in line for.
 pub fn Sender.add_to_cost(edit self, stream: Id, amount: Amount) fails SenderError {
-  claim if fails { identical(self, old self) }
+  claim match ((old self).allowance_of(stream), (old @queue).cost_of(stream)) {
+    (none, _) => fails :not_open
+    (some(_), none) => fails :not_in_line
+    (some(own), some(cost)) => if own.sent + cost + amount > own.limit {
+      fails :no_credit(:stream)
+    } else if (old @queue).would_take_from_others(stream, amount, (old @shared).credit()) {
+      fails :no_credit(:shared)
+    } else {
+      succeeds and @queue.cost_of(stream) is some(raised) and raised == cost + amount
+    }
+  }
+
+  claim if fails or amount == 0 { identical(self, old self) }
   claim @same_credit(old self) and @same_other_streams(stream, old self)
+  claim every id: Id {
+    @queue.is_ahead(stream, id) == (old @queue).is_ahead(stream, id)
+  }
+
   claim if succeeds {
     (old self).wait_of(stream) is some(before)
       and @wait_of(stream) is some(after)
@@ -339,10 +356,18 @@ pub fn Sender.add_to_cost(edit self, stream: Id, amount: Amount) fails SenderErr
       and after.since == before.since
   }
 
+  // No addition hides a stall, and a stream that's refused for the shared window can send instead.
+  claim every id, _ in @streams {
+    if (old self).is_blocked(id) { @is_blocked(id) }
+  }
+
+  claim if fails :no_credit(:shared) { @queue.cost_of(stream) == @set_aside_for(stream) }
+
   edit state = @streams.get(stream) else fail :not_open
   cost = state.cost_in_line() else fail :not_in_line
   if amount > state.allowance.credit() - cost { fail :no_credit(:stream) }
   if not @queue.can_raise(stream, amount, @shared.credit()) { fail :no_credit(:shared) }
+  if amount == 0 { return }
 
   state.wait = state.wait.map(wait => Wait { ..wait, cost: cost + amount })
   @queue.raise(stream, amount, @shared.credit())
