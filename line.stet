@@ -137,39 +137,7 @@ internal fn Line.can_raise(self, stream: Id, amount: Amount, credit: Amount) -> 
   claim result == not @would_take_from_others(stream, amount, credit)
 
   next = @entries[stream].behind else return true
-  prove every id, entry in @entries { @cost_ahead_of(id) + entry.cost <= @total_cost() }
-  prove every id, _ in @entries { @share_of(id, credit) == @set_aside(id, credit) }
-  prove if @set_aside(next, credit) == 0 {
-    every id, _ in @entries { not @is_ahead(stream, id) or @share_of(id, credit) == 0 }
-  }
-
-  // The last stream that has anything set aside would be the first to lose some.
-  spec last = match @first_unready {
-    some(id) => if @held < credit { id } else { @entries[id].ahead else id }
-    none => @back else next
-  }
-
-  prove if @set_aside(next, credit) > 0 { @is_ahead(stream, last) and @share_of(last, credit) > 0 }
-  prove if @first_unready is some(id) {
-    @cost_ahead_of(id) == @held
-  } else {
-    @total_cost() == @held
-  }
-
-  prove if @set_aside(next, credit) > 0 and @entries[last].is_ready {
-    every _, entry in @entries {
-      entry.is_ready == (entry.rank.value <= @entries[last].rank.value)
-    }
-  }
-
-  prove if @set_aside(next, credit) > 0 and @entries[last].is_ready {
-    @cost_ahead_of(last) + @entries[last].cost == @held
-  }
-
-  prove if @set_aside(next, credit) > 0 {
-    @cost_ahead_of(last) + @share_of(last, credit) == credit - @free(credit)
-  }
-
+  proof @when_others_lose(stream, next, amount, credit)
   amount <= @free(credit) or @set_aside(next, credit) == 0
 }
 
@@ -457,6 +425,52 @@ proof fn links_close_up<Id: Key + Copy + Owned>(
   left = before[stream]
   prove every id, was in before { (was.behind == stream) == (left.ahead == id) }
   prove every id, was in before { (was.ahead == stream) == (left.behind == id) }
+}
+
+// The next stream in line and the free credit are enough to tell whether any stream would lose.
+proof fn Line.when_others_lose(self, stream: Id, next: Id, amount: Amount, credit: Amount) {
+  require @is_shared_out(credit) and @entries.has(stream) and @entries[stream].behind == next
+  claim @would_take_from_others(stream, amount, credit)
+    == (amount > @free(credit) and @set_aside(next, credit) > 0)
+
+  prove every id, entry in @entries { @cost_ahead_of(id) + entry.cost <= @total_cost() }
+  prove every id, _ in @entries { @share_of(id, credit) == @set_aside(id, credit) }
+  prove if @set_aside(next, credit) == 0 {
+    every id, _ in @entries { not @is_ahead(stream, id) or @share_of(id, credit) == 0 }
+  }
+
+  // The last stream that has anything set aside would be the first to lose some.
+  spec last = match @first_unready {
+    some(id) => if @held < credit { id } else { @entries[id].ahead else id }
+    none => @back else next
+  }
+
+  prove if @set_aside(next, credit) > 0 { @is_ahead(stream, last) and @share_of(last, credit) > 0 }
+  prove if @first_unready is some(id) {
+    @cost_ahead_of(id) == @held
+  } else {
+    @total_cost() == @held
+  }
+
+  spec rank = @entries[last].rank.value
+  proof cost_up_to(@entries, last)
+  prove if @set_aside(next, credit) > 0 and @entries[last].is_ready {
+    every _, entry in @entries { entry.held() == entry.cost_before(rank + 1) }
+  }
+
+  prove if @set_aside(next, credit) > 0 and @entries[last].is_ready {
+    cost_before(@entries, rank + 1) == @held
+  }
+
+  prove if @set_aside(next, credit) > 0 {
+    @cost_ahead_of(last) + @share_of(last, credit) == credit - @free(credit)
+  }
+}
+
+proof fn cost_up_to<Id: Key + Copy + Owned>(entries: Map<Id, Entry<Id>>, stream: Id) {
+  require have_distinct_ranks(entries) and entries.has(stream)
+  claim cost_before(entries, entries[stream].rank.value + 1)
+    == cost_before(entries, entries[stream].rank.value) + entries[stream].cost
 }
 
 // Whether a link leads to the nearest entry after a rank, or is none as there's no such entry.

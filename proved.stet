@@ -251,7 +251,11 @@ pub fn Link.catch_up(edit self, stream: Int) {
   credits = @receiver.announcements(@receiver.next_repeat)
   for at, credit in credits {
     invariant every id: Int { @agrees_on(id) }
+
+    // No message of the repeat takes the sender past what's granted.
     invariant every each in credits { @is_harmless(each) }
+
+    // So its shared limit stays within the receiver's.
     invariant @sender.shared.limit <= @receiver.shared.limit()
     invariant every heard in credits[..at] { @has_heard(heard) }
 
