@@ -40,6 +40,7 @@ demo/main.stet is a whole program: a print server with a lossy link and a jammed
 | `send(stream, cost)` | Spends credit, or fails with the window that's short: `:stream`, `:shared` or `:both`. |
 | `wait(stream, cost, now)` | Starts the stall clock, which runs until the stream sends at least `cost` in one send, closes or calls `stop_waiting(stream)`. Calling it again changes the cost and keeps the clock. |
 | `wait_in_line(stream, cost, now)` | The same, and the stream takes its turn at the shared window. A stream has one wait at most, and the latest call sets its kind. |
+| `add_to_cost(stream, amount)` | Adds to the cost that a stream is in line for. It keeps its place and its stall clock. |
 | `next_in_line()` | The front stream and its cost, as a `Turn`, if it's ready. |
 | `line()` | A `Place` for each stream in line, front first, with its cost and what's set aside for it. |
 | `request()` | The `Request` to carry to the receiver, if the line needs more credit. |
@@ -58,7 +59,7 @@ demo/main.stet is a whole program: a print server with a lossy link and a jammed
 
 `stalls` and a repeat look at every stream, and `line` at every one in line. The rest take constant
 time for each stream involved. That includes each stream that a call makes ready, which happens once
-for each place that it takes in line.
+for each place that it takes in line, and at most once more for each addition to its cost.
 
 ## What you have to do
 - **Carry a stream's `Opening`, data and `Closing` in order, and at most once,** and those of an
@@ -86,7 +87,7 @@ to the back. A send of more than 0 ends its turn, and if it's still waiting then
 
 Unspent shared credit is set aside for the line from the front: each stream gets its cost, or all
 that's left. Only the rest is free for any stream to spend. A stream is ready once its whole cost is
-set aside, and its send then succeeds.
+set aside, and its send of that cost then succeeds.
 
 Serve the line whenever credit arrives or you've changed a wait, sent or closed a stream. Here `jobs`
 has each stream's costs, oldest first, and each stream is waiting in line for its first:
@@ -115,6 +116,32 @@ after serving the line, whenever it has changed or a shared limit has arrived,**
 remembers only the lowest request, and forgets that once it's answered. It's safe to carry it more
 often, and it may be lost, repeated or reordered. If it or its answer is lost, the line may have to
 wait for a repeat.
+
+## Adding to a cost
+If more data arrives for a stream that's in line, `add_to_cost` lets it go in the same turn:
+
+    sender.wait_in_line("log", 10, now)
+    sender.wait_in_line("upload", 30, now)
+
+    // Another 15 bytes are logged. If they're refused, they go in the log's next turn.
+    var held_over = 0
+    sender.add_to_cost("log", 15) catch :no_credit(_) { held_over += 15 }
+
+    for message in receiver.announcements(now) { sender.accept(message) }
+    expect sender.next_in_line() == Turn { stream: "log", cost: 25 }
+
+The stream keeps its place and its stall clock, and from then on it's waiting in line for the new
+cost. If it was ready, it may have to wait for the rest. **Keep the new cost within the shared window's
+size,** which the sender doesn't know, or it holds up the line like any wait that's too large.
+
+A refused addition changes nothing, and nor does adding 0. The error is the first of these that applies:
+
+| Error | Cause |
+|-|-|
+| `:not_open` | The stream isn't open. |
+| `:not_in_line` | It isn't in line, whatever its wait. Call `wait_in_line` with the whole cost. |
+| `:no_credit(:stream)` | Its own window doesn't cover the new cost. |
+| `:no_credit(:shared)` | The addition would take credit that's set aside for a stream behind it. This only happens to a ready stream, so send what it's in line for, and line up again for the rest. |
 
 ## When credit is announced
 A window is announced when it's new or resized, when freed room would at least double the credit that
@@ -152,7 +179,10 @@ twice.
   order, and `next_in_line` gives the front stream exactly when it's ready.
 - **A place is safe.** While a stream keeps its place, no stream gets ahead of it, and neither a credit
   message nor a call about another stream lessens what's set aside for it. A ready stream's send
-  succeeds.
+  of its cost succeeds.
+- **Adding to a cost.** An addition is refused exactly as "Adding to a cost" says, and then changes
+  nothing. Otherwise the stream is in line for just that much more, with the same place and clock. No
+  addition spends credit, changes a limit, lessens what's set aside for any stream or hides a stall.
 - **Requests.** The sender asks for just the limit that would make the first unready stream ready. The
   receiver remembers the lowest request that it hasn't answered, until an announcement reaches it, and
   a request changes nothing else.
@@ -173,7 +203,8 @@ twice.
 - **Stalls.** A stream is reported, once, exactly when it has waited `stall_after` and still can't send
   what it's waiting for, with the right window. Only `wait` or `wait_in_line` begins a wait. Its clock
   runs until that stream closes, calls `stop_waiting`, or makes one send of more than 0 that costs at
-  least as much as its latest wait. So no send can hide a stream that's stuck.
+  least as much as its latest wait, with all that was added to it. So no send can hide a stream that's
+  stuck.
 - **Errors.** Each refusal gives the error for its cause. A refused send on an open stream is
   `exhausted` if the shared total would pass the largest Int, and otherwise names the window that's
   short. Shared credit that's set aside for other streams counts as short, here and in stalls.
@@ -192,7 +223,7 @@ twice.
 ## What's only tested or checked
 Other identifiers, messages as JSON and speed are only tested. So is the shuffling, which is what keeps
 loss at the same places of each repeat from starving a window. The tests include a plain model of both
-sides, with the line and requests, and runs with 200,000 streams, in line and not. A script checks that
-the proof run refuses a false loop invariant in `announcements` or in the line's listing.
+sides, with the line, additions and requests, and runs with 200,000 streams, in line and not. A script
+checks that the proof run refuses a false loop invariant in `announcements` or in the line's listing.
 
 Amounts are checked at run time, where you pass them in, and a negative one panics.

@@ -1,5 +1,5 @@
 // What a user of the package writes.
-import credit { Closing, Credit, Opening, Receiver, Request, Sender, StreamCredit }
+import credit { Closing, Credit, Opening, Receiver, Request, Sender, StreamCredit, Turn }
 import json { Json }
 
 test "the example in README.md" {
@@ -55,6 +55,63 @@ test "the loop in README.md that serves the line" {
   receiver.consume("big", 15)
   for message in receiver.announcements(now) { sender.accept(message) }
   expect sender.next_in_line()?.stream == "big"
+}
+
+test "the example in README.md that adds to a cost" {
+  now = Clock.monotonic()
+  var sender = Sender<Text>.new(5s), receiver = Receiver<Text>.new(0, 1s)
+  for stream in ["log", "upload"] { receiver.open(sender.open(stream), size: 100) }
+  for message in receiver.announcements(now) { sender.accept(message) }
+  receiver.resize_shared(50)
+
+  sender.wait_in_line("log", 10, now)
+  sender.wait_in_line("upload", 30, now)
+
+  // Another 15 bytes are logged. If they're refused, they go in the log's next turn.
+  var held_over = 0
+  sender.add_to_cost("log", 15) catch :no_credit(_) { held_over += 15 }
+
+  for message in receiver.announcements(now) { sender.accept(message) }
+  expect sender.next_in_line() == Turn { stream: "log", cost: 25 }
+  expect held_over == 0
+}
+
+test "a log that adds each new 10 bytes gets its turns beside three busy uploads" {
+  start = Clock.monotonic()
+  var sender = Sender<Text>.new(5s), receiver = Receiver<Text>.new(1000, 1s)
+  for stream in ["a", "b", "c", "log"] {
+    receiver.open(sender.open(stream), size: 10_000)
+    for message in receiver.announcements(start) { sender.accept(message) }
+    sender.wait_in_line(stream, if stream == "log" { 10 } else { 300 }, start)
+  }
+
+  // Every 10 ms, 10 bytes are logged and 100 leave the buffer, which has whose each 10 is.
+  var buffer = Deque<Text>(), unsent = 10
+  for tick in 1..=500 {
+    now = start + tick * 10ms
+    unsent += 10
+    sender.add_to_cost("log", 10) catch :not_in_line { sender.wait_in_line("log", unsent, now) }
+    for _ in 0..10 {
+      if buffer.pop_front() is some(oldest) { receiver.consume(oldest, 10) }
+    }
+
+    if sender.request() is some(request) { receiver.accept(request) }
+    for message in receiver.announcements(now) { sender.accept(message) }
+    while sender.next_in_line() is some(turn) {
+      sender.send(turn.stream, turn.cost)
+      receiver.receive(turn.stream, turn.cost)
+      for _ in 0..turn.cost / 10 { buffer.push_back(turn.stream) }
+      if turn.stream == "log" {
+        expect turn.cost == unsent
+        unsent = 0
+      } else {
+        sender.wait_in_line(turn.stream, 300, now)
+      }
+    }
+
+    // A round of the line takes about 100 ms.
+    expect unsent <= 200
+  }
 }
 
 data Connection { host: Text, port: u16 }
