@@ -20,8 +20,8 @@ Each of these is as a ticket, README.md or NOTES.md says, but could hurt a user.
 
 1. **One short pause can stop every stream for good, if a stream adds to its cost.** Take the busy log
    in tests/usage.tests: a shared window of 1,000, streams of 10,000, three uploads of 300, and a log
-   that adds 10 every 10 ms. Stop consuming for 1 s. The log's cost passes 1,000, and every addition
-   succeeds up to 10,000. The last send was at 2.09 s. At 600 s the buffer was empty, and the line was
+   that adds 10 every 10 ms. Stop consuming from 1 s to 2 s. The log's cost passes 1,000, and additions
+   succeed up to 10,000. The last send was at 2.09 s. At 600 s the buffer was empty, and the line was
    log 1000/10000 with nothing for the uploads. All four were reported as stalled. README.md says to keep
    the cost within the shared size, but the sender isn't told that size, and the example has no cap.
    With streams of 1,000, the line recovered from a pause of 2 s.
