@@ -159,8 +159,11 @@ same places of every burst doesn't always drop the same windows. Between repeats
 twice.
 
 ## What's proved
+Here a pair is *idle* when nothing is buffered or yet to arrive.
+
 - **Room.** A buffer never exceeds its room, for a stream or for all together. An open window's size is
-  the last one that you asked for, and its room never grows beyond that.
+  the last one that you asked for. Its room never grows beyond that size, but after a shrink it stays
+  above it until enough is consumed.
 - **An obedient sender.** The receiver accepts every opening, closing and piece of data from a sender
   that uses this package, however credit and requests are lost, repeated or reordered, and whatever is
   resized or reused.
@@ -169,42 +172,44 @@ twice.
 - **Credit is kept.** An open window's limit never falls, on either side. A resize never lowers the
   room, and consuming lowers it by no more than what was consumed.
 - **Other streams are left alone.** A call about one stream doesn't open or close another, or change
-  its own window's credit, or its wait, size, room or buffer.
-- **Opening.** A sender can open any identifier that isn't open, 2^63 - 1 times in its life.
+  that other's own credit, wait, size, room or buffer. It can use up shared credit that's free.
+- **Opening.** A sender can open any identifier that isn't open, until it has opened 2^63 - 1 streams
+  in all.
 - **Sending.** A send succeeds exactly when the stream is open, and both its own window and the shared
   credit that's set aside for it or free cover the cost. It takes just that from each window, and a
   refused one changes nothing.
-- **The line.** Just the streams that "Taking turns" says are in line, and they join, keep their places
-  and go to the back as it says. Credit is always set aside from the front. `line` lists it all in
-  order, and `next_in_line` gives the front stream exactly when it's ready.
+- **The line.** Streams join it, keep their places, go to the back and leave exactly as "Taking turns"
+  says. Credit is always set aside from the front. `line` lists every stream in line, in order, and
+  `next_in_line` gives the front stream exactly when it's ready.
 - **A place is safe.** While a stream keeps its place, no stream gets ahead of it, and neither a credit
   message nor a call about another stream lessens what's set aside for it. A ready stream's send
-  of its cost succeeds.
-- **Adding to a cost.** An addition is refused exactly as "Adding to a cost" says, and then changes
+  of its cost succeeds. One that isn't ready can still be made to wait longer, if a stream ahead of it
+  adds to its cost.
+- **Additions.** An addition is refused exactly as the table in "Adding to a cost" says, and then changes
   nothing. Otherwise the stream is in line for just that much more, with the same place and clock. No
   addition spends credit, changes a limit, lessens what's set aside for any stream or hides a stall.
 - **Requests.** The sender asks for just the limit that would make the first unready stream ready. The
   receiver remembers the lowest request that it hasn't answered, until an announcement reaches it, and
   a request changes nothing else.
-- **The front stream gets its turn** from the first message of a repeat, with no request, if nothing is
-  buffered or yet to arrive and its cost fits the shared window and the largest total. It also gets it
-  from one request and its answer, if the receiver has the room and its last shared limit got through.
-  That every stream in line reaches the front in the end is only tested.
-- **Closing.** A closed stream keeps room for just what it has buffered. The shared room only falls if
-  a shrink is pending, and then by the data that never arrived, but not below the shared size.
-- **Announcing.** `announcements` gives an open window's current limit in exactly the cases above. The
-  shared limit comes first whenever it's given. A repeat gives it twice, and nothing else is given
-  twice. The first call is a repeat, and so is the first that's `repeat_every` or more after the last
-  repeat.
+- **The front stream gets its turn.** If the pair is idle and the stream's cost fits the shared window,
+  the first message of a repeat makes it ready, with no request. Idle or not, one request and its answer
+  make it ready, if the receiver has room for the cost and the last shared limit that it announced got
+  through. That every stream in line reaches the front in the end is only tested.
+- **Closing.** A closed stream keeps room for just what it has buffered. In the shared window, its data
+  that never arrived counts as consumed, and nothing else lowers the room when it closes.
+- **Announcing.** `announcements` gives an open window's current limit exactly as "When credit is
+  announced" says. The shared limit comes first whenever it's given. A repeat gives it twice, and nothing
+  else is given twice. The first call is a repeat, and so is the first that's `repeat_every` or more
+  after the last repeat.
 - **Catching up.** One repeat that gets through brings the sender up to date, and its first message
   alone does so for the shared limit. The two sides' shared totals differ only by data that hasn't
-  arrived, and closing a stream settles its part. With nothing buffered or yet to arrive, that repeat
-  gives the sender the whole shared window, until the running total reaches the largest Int.
-- **Stalls.** A stream is reported, once, exactly when it has waited `stall_after` and still can't send
-  what it's waiting for, with the right window. Only `wait` or `wait_in_line` begins a wait. Its clock
-  runs until that stream closes, calls `stop_waiting`, or makes one send of more than 0 that costs at
-  least as much as its latest wait, with all that was added to it. So no send can hide a stream that's
-  stuck.
+  arrived, and closing a stream settles its part. If the pair is idle, that repeat gives the sender the
+  whole shared window.
+- **Stalls.** Each call of `stalls` lists just the streams that have waited `stall_after` and still can't
+  send what they're waiting for, once each and with the right window. Only `wait` or `wait_in_line`
+  begins a wait. Its clock runs until that stream closes, calls `stop_waiting`, or makes one send of more
+  than 0 that costs at least as much as its latest wait, with all that was added to it. So no send can
+  hide a stream that's stuck.
 - **Errors.** Each refusal gives the error for its cause. A refused send on an open stream is
   `exhausted` if the shared total would pass the largest Int, and otherwise names the window that's
   short. Shared credit that's set aside for other streams counts as short, here and in stalls.
@@ -213,9 +218,15 @@ twice.
   be checked with `Amount.of(n)`.
 
 ## Where the proofs stop
-- Those about both sides together (proved.stet) assume that you carry messages as "What you have to do"
-  says, and don't alter them. The rest hold whatever the other side sends.
-- They're about the package's counts. It's up to you to pass the true costs and time, and to keep
+- "An obedient sender", "The front stream gets its turn" and "Catching up" are about both sides together
+  (proved.stet). They assume that you carry messages as "What you have to do" says, and don't alter
+  them. The rest hold whatever the other side sends.
+- A pair that has lost data isn't idle until that data's stream closes. Until then, even a cost that
+  fits the shared window can hold up the line.
+- Nothing keeps a cost within the shared window's size. If a wait or an addition takes it past that, it
+  holds up the line until you change or end that wait.
+- No credit is granted or requested past a running total of 2^63 - 1, the largest Int.
+- The proofs are about the package's counts. It's up to you to pass the true costs and time, and to keep
   calling `announcements` and `stalls`.
 - They're checked for Int identifiers, and for Text in the calls that the demo makes. They rely on the
   claims of Stet's own libraries.
