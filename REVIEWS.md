@@ -42,3 +42,68 @@ Each of these is as a ticket, README.md or NOTES.md says, but could hurt a user.
    the receiver refused both that data and b's closing. Nothing in a message says which pair it's from.
 7. **A request doesn't help a job that's short of its own window.** With a window of 100, and 30 sent
    and consumed, a job of 80 wasn't in line until the next repeat, though the buffer was empty.
+
+## 2027-01-06, at 6c467ab: one bug
+
+### A program that calls `add_to_cost` can't be released
+**Input.** Make a project with `stet new app tool`, run `stet add DIR scope/credit` in it as README.md
+says, and replace its sample code and tests with this src/main.stet. Then run `stet release`.
+
+    import scope/credit { Receiver, Sender }
+
+    fn main() {
+      now = Clock.monotonic()
+      var sender = Sender<Text>.new(5s), receiver = Receiver<Text>.new(100, 1s)
+      receiver.open(sender.open("log"), size: 60)
+      for message in receiver.announcements(now) { sender.accept(message) }
+      sender.wait_in_line("log", 10, now)
+      sender.add_to_cost("log", 15)
+      sender.send("log", 25)
+    }
+
+**The right answer** is a release in out/main. SPEC.md asks for a package that other programs import,
+and a release is how a program ships. Without the `add_to_cost` line, this one is released.
+
+**What happened.** It ended with "FAILED: 17 errors. Nothing was built." All 17 are in the package, 16 in
+line.stet and one at sender.stet:271. The first is:
+
+    deps/scope.credit/line.stet:125:16: error: unproved: This index may be out of range, and
+    `must not panic` covers it. This is in package `scope/credit`. Its author needs to fix it.
+
+It fails the same way with Int, Text, record and variant identifiers, and after `stet prove deps`. A
+program that makes every other call of `Sender` and `Receiver` is released. `stet build` and `stet prove`
+pass on the program above, and so does the package's own `stet release`, so none of those shows it.
+
+### What else I tried
+These were from callers that aren't committed, and found no bug:
+- **A hostile sender.** In two million random calls on a receiver, with false serials, totals and
+  requests, and amounts up to 2^63 - 1, its buffers matched my own count and stayed within their room.
+- **Messages as bytes and as JSON,** with variant identifiers, odd text and the largest totals. All read
+  back, and every binary message that was cut short was refused. Errors print properly in a caller.
+- **Three million short-lived streams** through a line of up to 131,071, with identifiers as far as 2^40
+  apart. They kept their order, and took under 1 µs each and 74 MB in all.
+
+### For the owner to decide
+These follow from README.md or NOTES.md, and aren't in the list above. The worst is first.
+
+1. **README.md's advice for `not_in_line` can stop a log for good.** It says to call `wait_in_line` with
+   the whole cost. Take the busy log in tests/usage.tests, with every window at 1,000 and refused additions
+   held over, and stop consuming from 1 s to 3 s. The log's backlog passed its own window. Its last send
+   was at 3.09 s, and at 600 s it was still stalled, while the uploads went on. So the smaller streams
+   in the first review's case 1 save the line, but not the log.
+2. **A keepalive can keep a large job from ever going.** With a full shared window of 100, and 5 consumed
+   a second, one stream keeps lining up for 30 and four others for 5. In 600 s, 60 large jobs went. When
+   that stream also sent 1 every 4 s, if it could, none did, since each keepalive ends its turn. It was
+   reported as stalled. A reader of rule 12 would expect the job to go.
+3. **A stream that isn't in line gets nothing while the line is busy.** Beside two streams that kept
+   lining up for a full buffer, one with a plain wait for 1 had nothing available for 600 s. It was
+   reported as stalled.
+4. **The receiver can stop the line by shrinking the shared window.** With a full window of 100, a and b
+   line up for 60 and 1. It's resized to 50, and all is consumed. At 600 s the line was a 50/60, b 0/1,
+   both stalled. README.md names only a wait or an addition as the cause, and these fitted when made.
+5. **If a repeat takes longer than `repeat_every`, every call of `announcements` is a repeat.** With
+   200,000 streams, the real clock and a call after each send, 2 s had over 10 million sends with repeats
+   100 ms apart, and under 150 with repeats 10 ms apart.
+6. **A stream's lost limit can take minutes to be made up.** With 10,000 streams and a link that carries
+   256 messages of each burst, a fifth of the streams had no credit after 60 repeats, and the last got
+   it after 344. `Receiver.new` says that a lost announcement costs about `repeat_every`.
