@@ -1,14 +1,5 @@
 # Notes
 
-## Open question
-**May adding to a cost take credit that's set aside for a stream behind?** With a shared limit of 20,
-and a and then b ready for 10 each, a adds 5. Setting credit aside from the front, as the ticket for
-`add_to_cost` says, would leave b with 5 of its 10, and its send would fail. Rule 11 forbids that, and
-the ticket neither names the rule nor has such a case. I took its "a stream that was ready may have to
-wait for the rest" to mean the stream that adds. So just those additions fail, with
-`no_credit(:shared)`. The stream is always ready then, and can send what it's in line for. If they
-should succeed, rule 11 has to give way.
-
 ## Rules that must always hold
 1. My buffer never holds more than the room I set aside, for one stream or for all of them together.
 2. If my sender obeys, nothing it sends is turned away, however credit is lost, repeated or
@@ -27,7 +18,8 @@ should succeed, rule 11 has to give way.
 10. Loss that always hits the same places in a repeat, and spares some place after the first, starves
     no window.
 11. While my stream keeps its place in line, no stream gets ahead of it, and nothing that other streams
-    do lessens what's set aside for it. So once it's ready, its send of that cost succeeds.
+    do lessens what's set aside for it. So once it's ready, its send of that cost succeeds, and an
+    addition ahead of it that would take any of its credit is refused for the shared window.
 12. If data is consumed, credit gets through, ready streams send and every cost in line fits the shared
     window, each stream in line gets its turn, even if every request is lost.
 13. A request changes no size, room or limit, and asking what's next, or for the line or the request,
