@@ -1,0 +1,16 @@
+# Adds this package to a new project, as README.md says, and releases and runs the program that's on
+# standard input. That release proves the package's guards again, for the program's own identifiers,
+# and may assume less than the package's own proof run does.
+set -eu
+
+package=$PWD
+folder=$(mktemp -d)
+trap 'rm -rf "$folder"' EXIT
+
+cd "$folder"
+stet new app tool empty
+cd app
+stet add "$package" scope/credit
+cat >src/main.stet
+stet release
+out/main

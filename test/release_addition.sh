@@ -1,0 +1,15 @@
+#!/bin/sh
+# A program that adds to a cost is released, and ends with no error.
+exec sh test/release/run.sh <<'PROGRAM'
+import scope/credit { Receiver, Sender }
+
+fn main() {
+  now = Clock.monotonic()
+  var sender = Sender<Text>.new(5s), receiver = Receiver<Text>.new(100, 1s)
+  receiver.open(sender.open("log"), size: 60)
+  for message in receiver.announcements(now) { sender.accept(message) }
+  sender.wait_in_line("log", 10, now)
+  sender.add_to_cost("log", 15)
+  sender.send("log", 25)
+}
+PROGRAM
