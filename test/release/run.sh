@@ -11,6 +11,8 @@ cd "$folder"
 stet new app tool empty
 cd app
 stet add "$package" scope/credit
+sed 's,^import credit ,import scope/credit ,' "$package/test/release/every_call.stet" \
+  >src/every_call.stet
 cat >src/main.stet
 stet release
 out/main

@@ -1,0 +1,9 @@
+#!/bin/sh
+# A program that makes every call, with records as identifiers, is released and runs.
+exec sh test/release/run.sh <<'PROGRAM'
+import ./every_call { make_every_call }
+
+data Connection { host: Text, port: u16 }
+
+fn main() { make_every_call(Connection { host: "example.org", port: 443 }) }
+PROGRAM
