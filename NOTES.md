@@ -28,6 +28,7 @@
     that's refused changes nothing.
 15. Adding to a cost never restarts a stall clock, so a stuck stream is reported however often I add
     to it.
+16. I can release a program that makes any of the package's calls.
 
 ## Other rules that a user would notice
 - Closing is the one way that room falls without data being consumed: the sender gives up the

@@ -237,4 +237,7 @@ loss at the same places of each repeat from starving a window. The tests include
 sides, with the line, additions and requests, and runs with 200,000 streams, in line and not. A script
 checks that the proof run refuses a false loop invariant in `announcements` or in the line's listing.
 
+Scripts also add the package to a new project, and release and run a program that makes every call, with
+Int and with record identifiers, and one that adds to a cost with Text.
+
 Amounts are checked at run time, where you pass them in, and a negative one panics.

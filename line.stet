@@ -135,17 +135,18 @@ fn Line.lower(edit self, stream: Id, cost: Amount) {
 internal fn Line.can_raise(self, stream: Id, amount: Amount, credit: Amount) -> Bool {
   proved require @is_shared_out(credit) and @entries.has(stream)
   claim result == not @would_take_from_others(stream, amount, credit)
+  claim if result { @stays_in_order_if_raised(stream, amount, credit) }
 
   next = @entries[stream].behind else return true
   proof @when_others_lose(stream, next, amount, credit)
   amount <= @free(credit) or @set_aside(next, credit) == 0
 }
 
-// Adds to a stream's cost, and keeps its place.
+// Adds to a stream's cost, and keeps its place. Ask `can_raise` first.
 internal fn Line.raise(edit self, stream: Id, amount: Amount, credit: Amount) {
   proved require @is_shared_out(credit) and @entries.has(stream)
   proved require @entries[stream].cost + amount <= Int.max_value()
-  proved require @can_raise(stream, amount, credit)
+  proved require @stays_in_order_if_raised(stream, amount, credit)
   claim @is_shared_out(credit) and @same_others(stream, old self)
   claim @entries.get(stream) is some(entry)
     and entry.cost == (old @entries)[stream].cost + amount
@@ -157,14 +158,6 @@ internal fn Line.raise(edit self, stream: Id, amount: Amount, credit: Amount) {
   }
 
   is_covered = amount <= @free(credit)
-  prove if @entries[stream].is_ready and not is_covered {
-    @entries[stream].behind is none or @set_aside(@entries[stream].behind else stream, credit) == 0
-  }
-
-  prove if @entries[stream].is_ready and not is_covered {
-    @first_unready == @entries[stream].behind and @held + amount > credit
-  }
-
   edit entry = @entries[stream]
   if entry.is_ready and is_covered {
     @held += amount
@@ -541,6 +534,17 @@ internal spec fn Line.share_of(self, stream: Id, credit: Int) -> Int {
 internal spec fn Line.would_take_from_others(self, stream: Id, amount: Int, credit: Int) -> Bool {
   any id, _ in @entries {
     @is_ahead(stream, id) and @share_of(id, credit - amount) < @share_of(id, credit)
+  }
+}
+
+// The ready streams still come first after a raise, since only the last of them can become unready.
+//
+// This is for a `proved require`, which an importer's release has to show will return. It can't for
+// one that calls `can_raise` or adds up the entries, so this just reads fields.
+spec fn Line.stays_in_order_if_raised(self, stream: Id, amount: Int, credit: Int) -> Bool {
+  free = if @first_unready is none { credit - @held } else { 0 }
+  if @entries.get(stream) is some(entry) and entry.is_ready and amount > free {
+    @first_unready == entry.behind and @held + amount > credit
   }
 }
 
