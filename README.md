@@ -89,20 +89,51 @@ Unspent shared credit is set aside for the line from the front: each stream gets
 that's left. Only the rest is free for any stream to spend. A stream is ready once its whole cost is
 set aside, and its send of that cost then succeeds.
 
-Serve the line whenever credit arrives or you've changed a wait, sent or closed a stream. Here `jobs`
-has each stream's costs, oldest first, and each stream is waiting in line for its first:
+Serve the line whenever credit arrives or you've changed a wait, sent or closed a stream. This example
+has a queue of jobs for each stream, and imports `Amount` too. Call its `serve` after you've added or
+consumed anything, and at the receiver's `next_repeat`:
 
-    while sender.next_in_line() is some(turn) {
-      sender.send(turn.stream, turn.cost)
-      receiver.receive(turn.stream, turn.cost)
+    data Link {
+      sender: Sender<Text>,
+      receiver: Receiver<Text>,
 
-      // That send ended the wait, so line up again for the stream's next job.
-      edit queue = jobs[turn.stream]
-      _ = queue.remove(0)
-      if queue.first() is some(cost) { sender.wait_in_line(turn.stream, cost, now) }
+      // The costs of each stream's unsent jobs, and of those that have arrived, oldest first.
+      jobs: Map<Text, Deque<Amount>> = Map(),
+      buffer: Deque<(Text, Amount)> = Deque(),
     }
 
-    if sender.request() is some(request) { receiver.accept(request) }
+    fn Link.open(edit self, stream: Text, size: Amount) {
+      @receiver.open(@sender.open(stream), size)
+      @jobs[stream] = Deque()
+    }
+
+    fn Link.add_job(edit self, stream: Text, cost: Amount, now: MonotonicTime) {
+      @jobs[stream].push_back(cost)
+      @line_up(stream, now)
+    }
+
+    fn Link.line_up(edit self, stream: Text, now: MonotonicTime) {
+      if @jobs[stream].first() is some(cost) { @sender.wait_in_line(stream, cost, now) }
+    }
+
+    fn Link.send_first_job(edit self, stream: Text) {
+      cost = @jobs[stream].pop_front() else panic("the stream has no job")
+      @sender.send(stream, cost)
+      @receiver.receive(stream, cost)
+      @buffer.push_back((stream, cost))
+    }
+
+    fn Link.serve(edit self, now: MonotonicTime) {
+      for message in @receiver.announcements(now) { @sender.accept(message) }
+      while @sender.next_in_line() is some(turn) {
+        @send_first_job(turn.stream)
+
+        // That send ended the wait, so line up again for the stream's next job.
+        @line_up(turn.stream, now)
+      }
+
+      if @sender.request() is some(request) { @receiver.accept(request) }
+    }
 
 The line has two limits:
 - **A wait that's too large for the shared window holds up the others** until you change or end it. It

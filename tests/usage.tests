@@ -24,39 +24,6 @@ test "the example in README.md" {
   receiver.close(sender.close("logs"))
 }
 
-test "the loop in README.md that serves the line" {
-  now = Clock.monotonic()
-  var sender = Sender<Text>.new(5s), receiver = Receiver<Text>.new(50, 1s)
-  var jobs = Map<Text, List<Int>>()
-  jobs["big"] = [30, 30]
-  jobs["small"] = [5, 5]
-  for stream in ["big", "small"] {
-    receiver.open(sender.open(stream), size: 100)
-    for message in receiver.announcements(now) { sender.accept(message) }
-    sender.wait_in_line(stream, jobs[stream][0], now)
-  }
-
-  while sender.next_in_line() is some(turn) {
-    sender.send(turn.stream, turn.cost)
-    receiver.receive(turn.stream, turn.cost)
-
-    // That send ended the wait, so line up again for the stream's next job.
-    edit queue = jobs[turn.stream]
-    _ = queue.remove(0)
-    if queue.first() is some(cost) { sender.wait_in_line(turn.stream, cost, now) }
-  }
-
-  if sender.request() is some(request) { receiver.accept(request) }
-
-  // Each has had one turn. The 15 that's left would do for a small job, but it's the big one's.
-  expect jobs["big"] == [30] and jobs["small"] == [5]
-  expect sender.available("small") == 0 and sender.request() == Request { limit: 65 }
-
-  receiver.consume("big", 15)
-  for message in receiver.announcements(now) { sender.accept(message) }
-  expect sender.next_in_line()?.stream == "big"
-}
-
 test "the example in README.md that adds to a cost" {
   now = Clock.monotonic()
   var sender = Sender<Text>.new(5s), receiver = Receiver<Text>.new(0, 1s)

@@ -1,0 +1,85 @@
+// README.md's examples of taking turns, and what happens to a user who copies them.
+// test/readme_examples.sh checks that README.md has just this code.
+import credit { Amount, Receiver, Request, Sender }
+
+data Link {
+  sender: Sender<Text>,
+  receiver: Receiver<Text>,
+
+  // The costs of each stream's unsent jobs, and of those that have arrived, oldest first.
+  jobs: Map<Text, Deque<Amount>> = Map(),
+  buffer: Deque<(Text, Amount)> = Deque(),
+}
+
+fn Link.open(edit self, stream: Text, size: Amount) {
+  @receiver.open(@sender.open(stream), size)
+  @jobs[stream] = Deque()
+}
+
+fn Link.add_job(edit self, stream: Text, cost: Amount, now: MonotonicTime) {
+  @jobs[stream].push_back(cost)
+  @line_up(stream, now)
+}
+
+fn Link.line_up(edit self, stream: Text, now: MonotonicTime) {
+  if @jobs[stream].first() is some(cost) { @sender.wait_in_line(stream, cost, now) }
+}
+
+fn Link.send_first_job(edit self, stream: Text) {
+  cost = @jobs[stream].pop_front() else panic("the stream has no job")
+  @sender.send(stream, cost)
+  @receiver.receive(stream, cost)
+  @buffer.push_back((stream, cost))
+}
+
+fn Link.serve(edit self, now: MonotonicTime) {
+  for message in @receiver.announcements(now) { @sender.accept(message) }
+  while @sender.next_in_line() is some(turn) {
+    @send_first_job(turn.stream)
+
+    // That send ended the wait, so line up again for the stream's next job.
+    @line_up(turn.stream, now)
+  }
+
+  if @sender.request() is some(request) { @receiver.accept(request) }
+}
+
+// The rest isn't in README.md.
+
+fn link_with(shared_size: Amount, streams: [Str], size: Amount) -> Link {
+  var link = Link { sender: Sender.new(5s), receiver: Receiver.new(shared_size, 1s) }
+  for stream in streams { link.open(stream, size) }
+  link
+}
+
+// Consumes up to `most`, oldest first.
+fn Link.consume(edit self, most: Amount) {
+  var left = most
+  while left > 0 and @buffer.pop_front() is some((stream, cost)) {
+    amount = min(left, cost)
+    @receiver.consume(stream, amount)
+    left -= amount
+    if amount < cost { @buffer.push_front((stream, cost - amount)) }
+  }
+}
+
+fn Link.unsent(self, stream: Text) -> List<Amount> { @jobs[stream].map(cost => cost) }
+
+test "the loop in README.md that serves the line" {
+  now = Clock.monotonic()
+  var link = link_with(50, ["big", "small"], size: 100)
+  link.serve(now)
+  for _ in 0..2 {
+    link.add_job("big", 30, now)
+    link.add_job("small", 5, now)
+  }
+
+  // Each has one turn. The 15 that's left would do for a small job, but it's the big one's.
+  link.serve(now)
+  expect link.unsent("big") == [30] and link.unsent("small") == [5]
+  expect link.sender.available("small") == 0 and link.sender.request() == Request { limit: 65 }
+
+  link.consume(15)
+  for message in link.receiver.announcements(now) { link.sender.accept(message) }
+  expect link.sender.next_in_line()?.stream == "big"
+}
