@@ -1,6 +1,6 @@
 // README.md's examples of taking turns, and what happens to a user who copies them.
 // test/readme_examples.sh checks that README.md has just this code.
-import credit { Amount, Receiver, Request, Sender }
+import credit { Amount, Place, Receiver, Request, Sender, Stall }
 
 data Link {
   sender: Sender<Text>,
@@ -65,6 +65,14 @@ fn Link.consume(edit self, most: Amount) {
 
 fn Link.unsent(self, stream: Text) -> List<Amount> { @jobs[stream].map(cost => cost) }
 
+fn Link.buffered(self, stream: Text) -> List<Amount> {
+  @buffer.filter_map(((from, cost)) => if from == stream { cost } else { none })
+}
+
+fn Link.add_jobs(edit self, stream: Text, costs: [Amount], now: MonotonicTime) {
+  for cost in costs { @add_job(stream, cost, now) }
+}
+
 test "the loop in README.md that serves the line" {
   now = Clock.monotonic()
   var link = link_with(50, ["big", "small"], size: 100)
@@ -82,4 +90,35 @@ test "the loop in README.md that serves the line" {
   link.consume(15)
   for message in link.receiver.announcements(now) { link.sender.accept(message) }
   expect link.sender.next_in_line()?.stream == "big"
+}
+
+test "jobs that cost 0 go in order, wherever they are in a queue" {
+  now = Clock.monotonic()
+  var link = link_with(100, ["a", "b", "c"], size: 100)
+  link.add_jobs("a", [5, 0, 5], now)
+  link.add_jobs("b", [0, 0, 7, 0], now)
+  link.add_jobs("c", [0], now)
+  link.serve(now)
+
+  expect link.buffered("a") == [5, 0, 5]
+  expect link.buffered("b") == [0, 0, 7, 0] and link.buffered("c") == [0]
+  expect link.receiver.shared.buffered == 17
+  expect link.sender.line().is_empty() and link.sender.stalls(now + 600s).is_empty()
+}
+
+test "a job that costs 0 needs no credit, but doesn't pass the job ahead of it" {
+  now = Clock.monotonic()
+  var link = link_with(0, ["a"], size: 100)
+  link.add_jobs("a", [0, 5, 0], now)
+  expect link.buffered("a") == [0]
+
+  link.serve(now)
+  expect link.buffered("a") == [0]
+  expect link.sender.line() == [Place { stream: "a", cost: 5, set_aside: 0 }]
+  expect link.sender.stalls(now + 5s)
+    == [Stall { stream: "a", window: :shared, cost: 5, waited: 5s }]
+
+  link.receiver.resize_shared(5)
+  link.serve(now + 5s)
+  expect link.buffered("a") == [0, 5, 0] and link.sender.stalls(now + 600s).is_empty()
 }
