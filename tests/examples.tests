@@ -1,6 +1,7 @@
 // README.md's examples of taking turns, and what happens to a user who copies them.
 // test/readme_examples.sh checks that README.md has just this code.
 import credit { Amount, Place, Receiver, Request, Sender, Stall }
+import random
 
 data Link {
   sender: Sender<Text>,
@@ -46,7 +47,7 @@ fn Link.serve(edit self, now: MonotonicTime) {
 
 // The rest isn't in README.md.
 
-fn link_with(shared_size: Amount, streams: [Str], size: Amount) -> Link {
+fn link_with(shared_size: Amount, streams: [Text], size: Amount) -> Link {
   var link = Link { sender: Sender.new(5s), receiver: Receiver.new(shared_size, 1s) }
   for stream in streams { link.open(stream, size) }
   link
@@ -121,4 +122,71 @@ test "a job that costs 0 needs no credit, but doesn't pass the job ahead of it" 
   link.receiver.resize_shared(5)
   link.serve(now + 5s)
   expect link.buffered("a") == [0, 5, 0] and link.sender.stalls(now + 600s).is_empty()
+}
+
+// A user who copies the examples, and what they've added to and consumed from each stream.
+data User {
+  link: Link,
+  now: MonotonicTime,
+  most_per_turn: Amount,
+  added: Map<Text, List<Amount>> = Map(),
+  consumed: Map<Text, List<Amount>> = Map(),
+}
+
+const queues: List<Text> = ["a", "b", "c"]
+
+// Sizes are often the least that README.md allows.
+fn User.allowed_size(self, edit rng: random.Rng) -> Amount {
+  @most_per_turn + if rng.below(2) == 0 { 0 } else { rng.below(60) }
+}
+
+fn User.consume_oldest(edit self) {
+  (stream, cost) = @link.buffer.pop_front() else return
+  @link.receiver.consume(stream, cost)
+  @consumed.get_or_insert(stream, []).push(cost)
+}
+
+fn User.step(edit self, edit rng: random.Rng, is_paused: Bool) {
+  stream = queues[rng.below(queues.size)]
+  match rng.below(12) {
+    0..=2 => {
+      cost = rng.below(@most_per_turn + 1)
+      @link.add_job(stream, cost, @now)
+      @added.get_or_insert(stream, []).push(cost)
+    }
+    3..=5 => if not is_paused { @consume_oldest() }
+    6 => @link.receiver.resize(stream, rng.below(60))
+    7 => @link.receiver.resize_shared(rng.below(60))
+    8 => _ = @link.receiver.announcements(@now)  // This credit is lost.
+    else => @link.serve(@now)
+  }
+
+  @now += rng.below(100) * 1ms
+  expect @link.jobs.all((_, queue) => queue.first() != 0)
+}
+
+// The windows get sizes that README.md allows, and from then on everything is consumed.
+fn User.catch_up(edit self, edit rng: random.Rng) {
+  @link.receiver.resize_shared(@allowed_size(edit rng))
+  for stream in @link.jobs.keys() { @link.receiver.resize(stream, @allowed_size(edit rng)) }
+  loop {
+    while not @link.buffer.is_empty() { @consume_oldest() }
+    @now += 1s
+    @link.serve(@now)
+    if @link.buffer.is_empty() { return }
+  }
+}
+
+test "all data goes, in order, once the receiver consumes again" (seed: u32) {
+  var rng = random.new(seed)
+  link = link_with(rng.below(60), queues, size: rng.below(60))
+  var user = User { link, now: Clock.monotonic(), most_per_turn: 1 + rng.below(20) }
+  for _ in 0..6 {
+    is_paused = rng.below(3) == 0
+    for _ in 0..rng.below(50) { user.step(edit rng, is_paused) }
+  }
+
+  user.catch_up(edit rng)
+  expect user.consumed == user.added
+  expect user.link.sender.line().is_empty() and user.link.sender.stalls(user.now + 600s).is_empty()
 }
