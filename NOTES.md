@@ -29,6 +29,8 @@
 15. Adding to a cost never restarts a stall clock, so a stuck stream is reported however often I add
     to it.
 16. I can release a program that makes any of the package's calls.
+17. If I copy README.md's examples and keep to the limits that it gives, all my data goes, in order, once
+    the receiver consumes again.
 
 ## Other rules that a user would notice
 - Closing is the one way that room falls without data being consumed: the sender gives up the

@@ -113,6 +113,8 @@ consumed anything, and at the receiver's `next_repeat`:
     }
 
     fn Link.line_up(edit self, stream: Text, now: MonotonicTime) {
+      // A job that costs 0 needs no credit, and would never get a turn, so it goes at once.
+      while @jobs[stream].first() == 0 { @send_first_job(stream) }
       if @jobs[stream].first() is some(cost) { @sender.wait_in_line(stream, cost, now) }
     }
 
