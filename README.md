@@ -27,6 +27,10 @@ Add it with `stet add DIR scope/credit`, where DIR is this folder, and write
     for message in receiver.announcements(now + 5s) { sender.accept(message) }
     expect sender.available("logs") == 60
 
+    // Waiting sends nothing, so try again once credit has arrived.
+    sender.send("logs", 20)
+    receiver.receive("logs", 20)
+
     receiver.close(sender.close("logs"))
 
 demo/main.stet is a whole program: a print server with a lossy link and a jammed printer.

@@ -21,6 +21,10 @@ test "the example in README.md" {
   for message in receiver.announcements(now + 5s) { sender.accept(message) }
   expect sender.available("logs") == 60
 
+  // Waiting sends nothing, so try again once credit has arrived.
+  sender.send("logs", 20)
+  receiver.receive("logs", 20)
+
   receiver.close(sender.close("logs"))
 }
 
