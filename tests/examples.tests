@@ -49,6 +49,26 @@ fn Link.serve(edit self, now: MonotonicTime) {
 
 // The rest isn't in README.md.
 
+// Adds to a log as README.md advises. Its second job, if it has one, is what's held over.
+fn Link.add_bytes(
+  edit self,
+  stream: Text,
+  amount: Amount,
+  _most_per_turn: Amount,
+  now: MonotonicTime,
+) {
+  edit queue = @jobs[stream]
+  @sender.add_to_cost(stream, amount) catch e {
+    var cost = amount
+    kept = if e is :no_credit(_) { 1 } else { 0 }
+    while queue.size > kept and queue.pop_back() is some(earlier) { cost += earlier }
+    @add_job(stream, cost, now)
+    return
+  }
+
+  queue[0] += amount
+}
+
 fn link_with(shared_size: Amount, streams: [Text], size: Amount) -> Link {
   var link = Link { sender: Sender.new(5s), receiver: Receiver.new(shared_size, 1s) }
   for stream in streams { link.open(stream, size) }
@@ -74,6 +94,14 @@ fn Link.buffered(self, stream: Text) -> List<Amount> {
 
 fn Link.add_jobs(edit self, stream: Text, costs: [Amount], now: MonotonicTime) {
   for cost in costs { @add_job(stream, cost, now) }
+}
+
+// Carries the request and the credit, serves the line, and returns what was sent.
+fn Link.ask_and_serve(edit self, now: MonotonicTime) -> List<(Text, Amount)> {
+  earlier = @buffer.size
+  if @sender.request() is some(request) { @receiver.accept(request) }
+  @serve(now)
+  List.filled_by(@buffer.size - earlier, at => @buffer[earlier + at])
 }
 
 test "the loop in README.md that serves the line" {
@@ -124,6 +152,40 @@ test "a job that costs 0 needs no credit, but doesn't pass the job ahead of it" 
   link.receiver.resize_shared(5)
   link.serve(now + 5s)
   expect link.buffered("a") == [0, 5, 0] and link.sender.stalls(now + 600s).is_empty()
+}
+
+// The log's backlog passes the shared window in the first case, and its own too in the second.
+test "a log catches up after a pause, and the uploads beside it go on" {
+  (size, pause_ends) = each((10_000, 2s), (1000, 3s))
+  start = Clock.monotonic()
+  var link = link_with(1000, ["a", "b", "c", "log"], size)
+  link.serve(start)
+
+  // That's more than an upload can send in the time.
+  for upload in ["a", "b", "c"] { link.add_jobs(upload, [300; 1000], start) }
+  link.add_bytes("log", 10, 300, start)
+
+  var senders = Set<Text>()
+  for tick in 1..=6000 {
+    elapsed = tick * 10ms
+    now = start + elapsed
+    link.add_bytes("log", 10, 300, now)
+    expect elapsed < 10s or link.unsent("log").sum() <= 200
+    if not (1s <= elapsed < pause_ends) { link.consume(100) }
+
+    for (stream, cost) in link.ask_and_serve(now) {
+      expect cost <= 300
+      senders.add(stream)
+    }
+
+    expect link.sender.stalls(now) == []
+    if tick % 100 == 0 {
+      expect elapsed < 10s or senders.size == 4
+      senders = Set()
+    }
+  }
+
+  expect link.receiver.window("log")?.received == 60_010 - link.unsent("log").sum()
 }
 
 // A user who copies the examples, and what they've added to and consumed from each stream.
