@@ -198,6 +198,13 @@ data User {
 }
 
 const queues: List<Text> = ["a", "b", "c"]
+const logs: List<Text> = ["log", "trace"]
+const all_streams: List<Text> = queues + logs
+
+// A job has to stay whole, but a log may be split anywhere, so each of its bytes is a piece.
+fn pieces(stream: Text, cost: Amount) -> List<Amount> {
+  if logs.has(stream) { List<Amount>.filled(cost, 1) } else { [cost] }
+}
 
 // Sizes are often the least that README.md allows.
 fn User.allowed_size(self, edit rng: random.Rng) -> Amount {
@@ -207,12 +214,19 @@ fn User.allowed_size(self, edit rng: random.Rng) -> Amount {
 fn User.consume_oldest(edit self) {
   (stream, cost) = @link.buffer.pop_front() else return
   @link.receiver.consume(stream, cost)
-  @consumed.get_or_insert(stream, []).push(cost)
+  @consumed.get_or_insert(stream, []).extend(pieces(stream, cost))
+  expect cost <= @most_per_turn
 }
 
 fn User.step(edit self, edit rng: random.Rng, is_paused: Bool) {
-  stream = queues[rng.below(queues.size)]
+  stream = all_streams[rng.below(all_streams.size)]
   match rng.below(12) {
+    0..=2 if logs.has(stream) => {
+      // A burst may be larger than any window.
+      amount = rng.below(if rng.below(8) == 0 { 100 } else { 6 })
+      @link.add_bytes(stream, amount, @most_per_turn, @now)
+      @added.get_or_insert(stream, []).extend(pieces(stream, amount))
+    }
     0..=2 => {
       cost = rng.below(@most_per_turn + 1)
       @link.add_job(stream, cost, @now)
@@ -243,7 +257,7 @@ fn User.catch_up(edit self, edit rng: random.Rng) {
 
 test "all data goes, in order, once the receiver consumes again" (seed: u32) {
   var rng = random.new(seed)
-  link = link_with(rng.below(60), queues, size: rng.below(60))
+  link = link_with(rng.below(60), all_streams, size: rng.below(60))
   var user = User { link, now: Clock.monotonic(), most_per_turn: 1 + rng.below(20) }
   for _ in 0..6 {
     is_paused = rng.below(3) == 0
@@ -251,6 +265,9 @@ test "all data goes, in order, once the receiver consumes again" (seed: u32) {
   }
 
   user.catch_up(edit rng)
-  expect user.consumed == user.added
+  for stream in all_streams {
+    expect (user.consumed.get(stream) else []) == (user.added.get(stream) else [])
+  }
+
   expect user.link.sender.line().is_empty() and user.link.sender.stalls(user.now + 600s).is_empty()
 }
