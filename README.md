@@ -73,6 +73,8 @@ for each place that it takes in line, and at most once more for each addition to
   side restarts, make a new pair, and drop the old pair's messages.
 - **Keep each send within its windows' sizes,** or split it by `available`. A larger one never fits,
   and waiting for it shows up as a stall, whatever smaller sends the stream makes.
+- **Don't shrink a window below the most that a stream sends in one turn** while you want such turns to
+  go. They wait until it grows again, and if it's the shared window, so does the line behind them.
 - **If you can split your data, wait for the smallest piece that you'd send,** often 1. Any progress
   then ends the wait. Smaller sends don't add up, so a stream that waits for the whole and sends it in
   parts stays waiting, and can be reported as stalled with nothing left to send.
@@ -155,29 +157,62 @@ often, and it may be lost, repeated or reordered. If it or its answer is lost, t
 wait for a repeat.
 
 ## Adding to a cost
-If more data arrives for a stream that's in line, `add_to_cost` lets it go in the same turn:
+If more data arrives for a stream that's in line, `add_to_cost` lets it go in the same turn. The stream
+keeps its place and its stall clock, and from then on it's waiting in line for the new cost. If it was
+ready, it may have to wait for the rest.
 
-    sender.wait_in_line("log", 10, now)
-    sender.wait_in_line("upload", 30, now)
+The sender isn't told the windows' sizes, so it can't stop a cost from outgrowing them, and one short
+pause could then stop every stream for good. So **pick the most that a stream sends in one turn, within
+both its own window's size and the shared one's, and hold the rest over for later turns.** Never line up
+for more than that, or add past it. **A receiver mustn't shrink either window below that amount** while
+it wants such turns to go.
 
-    // Another 15 bytes are logged. If they're refused, they go in the log's next turn.
-    var held_over = 0
-    sender.add_to_cost("log", 15) catch :no_credit(_) { held_over += 15 }
+This goes with the `Link` above, whose `serve` then serves logs and other jobs alike. With windows of
+1,000, a log might call `link.add_bytes("log", 10, most_per_turn: 300, now: now)` for each new 10 bytes.
+Each turn is for its oldest unsent bytes.
 
-    for message in receiver.announcements(now) { sender.accept(message) }
-    expect sender.next_in_line() == Turn { stream: "log", cost: 25 }
+    // Adds data that can be split anywhere, such as a log's. Each of its jobs is one turn's worth.
+    fn Link.add_bytes(
+      edit self,
+      stream: Text,
+      amount: Amount,
+      most_per_turn: Amount,
+      now: MonotonicTime,
+    ) {
+      require most_per_turn > 0
 
-The stream keeps its place and its stall clock, and from then on it's waiting in line for the new
-cost. If it was ready, it may have to wait for the rest. **Keep the new cost within the shared window's
-size,** which the sender doesn't know, or it holds up the line like any wait that's too large.
+      var left = amount
+      if @jobs[stream].last() is some(last) and last < most_per_turn {
+        extra = min(left, most_per_turn - last)
+        if @add_to_last_job(stream, extra) { left -= extra }
+      }
+
+      // Whatever didn't fit, or was refused, is held over for later turns.
+      while left > 0 {
+        cost = min(left, most_per_turn)
+        @add_job(stream, cost, now)
+        left -= cost
+      }
+    }
+
+    // Returns false if the sender refuses. It only knows of a stream's first job.
+    fn Link.add_to_last_job(edit self, stream: Text, amount: Amount) -> Bool {
+      edit queue = @jobs[stream]
+      if queue.size == 1 {
+        @sender.add_to_cost(stream, amount) catch :not_in_line | :no_credit(_) { return false }
+      }
+
+      queue[queue.size - 1] += amount
+      true
+    }
 
 A refused addition changes nothing, and nor does adding 0. The error is the first of these that applies:
 
 | Error | Cause |
 |-|-|
 | `:not_open` | The stream isn't open. |
-| `:not_in_line` | It isn't in line, whatever its wait. Call `wait_in_line` with the whole cost. |
-| `:no_credit(:stream)` | Its own window doesn't cover the new cost. |
+| `:not_in_line` | It isn't in line, whatever its wait. Hold the addition over, or call `wait_in_line` for one turn's worth at most. |
+| `:no_credit(:stream)` | Its own window doesn't cover the new cost. Hold the addition over. |
 | `:no_credit(:shared)` | The addition would take credit that's set aside for a stream behind it. This only happens to a ready stream, so send what it's in line for, and line up again for the rest. |
 
 ## When credit is announced

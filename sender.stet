@@ -329,6 +329,7 @@ fn Sender.set_wait(edit self, stream: Id, cost: Amount, kind: WaitKind, now: Mon
 // was ready it may have to wait for the rest. The stream's own window has to cover the new cost.
 // An addition that would take credit that's set aside for a stream behind fails for the shared
 // window. The stream is ready then, so it can send what it's already in line for.
+// Keep the new cost within both windows' sizes, and hold the rest over for later turns.
 pub fn Sender.add_to_cost(edit self, stream: Id, amount: Amount) fails SenderError {
   claim match ((old self).allowance_of(stream), (old @queue).cost_of(stream)) {
     (none, _) => fails :not_open

@@ -47,27 +47,42 @@ fn Link.serve(edit self, now: MonotonicTime) {
   if @sender.request() is some(request) { @receiver.accept(request) }
 }
 
-// The rest isn't in README.md.
-
-// Adds to a log as README.md advises. Its second job, if it has one, is what's held over.
+// Adds data that can be split anywhere, such as a log's. Each of its jobs is one turn's worth.
 fn Link.add_bytes(
   edit self,
   stream: Text,
   amount: Amount,
-  _most_per_turn: Amount,
+  most_per_turn: Amount,
   now: MonotonicTime,
 ) {
-  edit queue = @jobs[stream]
-  @sender.add_to_cost(stream, amount) catch e {
-    var cost = amount
-    kept = if e is :no_credit(_) { 1 } else { 0 }
-    while queue.size > kept and queue.pop_back() is some(earlier) { cost += earlier }
-    @add_job(stream, cost, now)
-    return
+  require most_per_turn > 0
+
+  var left = amount
+  if @jobs[stream].last() is some(last) and last < most_per_turn {
+    extra = min(left, most_per_turn - last)
+    if @add_to_last_job(stream, extra) { left -= extra }
   }
 
-  queue[0] += amount
+  // Whatever didn't fit, or was refused, is held over for later turns.
+  while left > 0 {
+    cost = min(left, most_per_turn)
+    @add_job(stream, cost, now)
+    left -= cost
+  }
 }
+
+// Returns false if the sender refuses. It only knows of a stream's first job.
+fn Link.add_to_last_job(edit self, stream: Text, amount: Amount) -> Bool {
+  edit queue = @jobs[stream]
+  if queue.size == 1 {
+    @sender.add_to_cost(stream, amount) catch :not_in_line | :no_credit(_) { return false }
+  }
+
+  queue[queue.size - 1] += amount
+  true
+}
+
+// The rest isn't in README.md.
 
 fn link_with(shared_size: Amount, streams: [Text], size: Amount) -> Link {
   var link = Link { sender: Sender.new(5s), receiver: Receiver.new(shared_size, 1s) }
@@ -154,6 +169,18 @@ test "a job that costs 0 needs no credit, but doesn't pass the job ahead of it" 
   expect link.buffered("a") == [0, 5, 0] and link.sender.stalls(now + 600s).is_empty()
 }
 
+test "a log fills its turn without losing its place, and holds the rest over" {
+  now = Clock.monotonic()
+  var link = link_with(0, ["log", "upload"], size: 100)
+  link.serve(now)
+  link.add_bytes("log", 10, 30, now)
+  link.add_job("upload", 20, now)
+  for amount in [15, 40, 1] { link.add_bytes("log", amount, 30, now) }
+
+  link.receiver.resize_shared(100)
+  expect link.ask_and_serve(now) == [("log", 30), ("upload", 20), ("log", 30), ("log", 6)]
+}
+
 // The log's backlog passes the shared window in the first case, and its own too in the second.
 test "a log catches up after a pause, and the uploads beside it go on" {
   (size, pause_ends) = each((10_000, 2s), (1000, 3s))
@@ -169,7 +196,7 @@ test "a log catches up after a pause, and the uploads beside it go on" {
   for tick in 1..=6000 {
     elapsed = tick * 10ms
     now = start + elapsed
-    link.add_bytes("log", 10, 300, now)
+    link.add_bytes("log", 10, most_per_turn: 300, now: now)
     expect elapsed < 10s or link.unsent("log").sum() <= 200
     if not (1s <= elapsed < pause_ends) { link.consume(100) }
 

@@ -28,7 +28,7 @@ test "the example in README.md" {
   receiver.close(sender.close("logs"))
 }
 
-test "the example in README.md that adds to a cost" {
+test "bytes that are added to a cost go in the same turn" {
   now = Clock.monotonic()
   var sender = Sender<Text>.new(5s), receiver = Receiver<Text>.new(0, 1s)
   for stream in ["log", "upload"] { receiver.open(sender.open(stream), size: 100) }
