@@ -84,6 +84,13 @@ fn Link.add_to_last_job(edit self, stream: Text, amount: Amount) -> Bool {
 
 // The rest isn't in README.md.
 
+// README.md takes a keepalive to be a small send that passes a blocked one.
+fn Link.keep_alive(edit self, stream: Text) {
+  @sender.send(stream, 1)
+  @receiver.receive(stream, 1)
+  @buffer.push_back((stream, 1))
+}
+
 fn link_with(shared_size: Amount, streams: [Text], size: Amount) -> Link {
   var link = Link { sender: Sender.new(5s), receiver: Receiver.new(shared_size, 1s) }
   for stream in streams { link.open(stream, size) }
@@ -213,6 +220,31 @@ test "a log catches up after a pause, and the uploads beside it go on" {
   }
 
   expect link.receiver.window("log")?.received == 60_010 - link.unsent("log").sum()
+}
+
+test "as many large jobs go with keepalives as without" {
+  (sends_keepalives, expected_keepalives) = each((false, 0), (true, 150))
+  start = Clock.monotonic()
+  var link = link_with(100, ["big", "a", "b", "c", "d"], size: 100)
+  link.add_job("a", 100, start)
+  link.serve(start)
+
+  // That's more than any of them can send in the time.
+  link.add_jobs("big", [30; 200], start)
+  for stream in ["a", "b", "c", "d"] { link.add_jobs(stream, [5; 200], start) }
+
+  var large_jobs = 0, keepalives = 0
+  for second in 1..=600 {
+    link.consume(5)
+    large_jobs += link.ask_and_serve(start + second * 1s).count(((stream, _)) => stream == "big")
+    if sends_keepalives and second % 4 == 0 {
+      link.keep_alive("big") catch :no_credit(_) { continue }
+      keepalives += 1
+    }
+  }
+
+  expect large_jobs == 60
+  expect keepalives == expected_keepalives
 }
 
 // A user who copies the examples, and what they've added to and consumed from each stream.
