@@ -266,8 +266,8 @@ fn pieces(stream: Text, cost: Amount) -> List<Amount> {
 }
 
 // Sizes are often the least that README.md allows.
-fn User.allowed_size(self, edit rng: random.Rng) -> Amount {
-  @most_per_turn + if rng.below(2) == 0 { 0 } else { rng.below(60) }
+fn allowed_size(most_per_turn: Amount, edit rng: random.Rng) -> Amount {
+  most_per_turn + if rng.below(2) == 0 { 0 } else { rng.below(60) }
 }
 
 fn User.consume_oldest(edit self) {
@@ -304,8 +304,11 @@ fn User.step(edit self, edit rng: random.Rng, is_paused: Bool) {
 
 // The windows get sizes that README.md allows, and from then on everything is consumed.
 fn User.catch_up(edit self, edit rng: random.Rng) {
-  @link.receiver.resize_shared(@allowed_size(edit rng))
-  for stream in @link.jobs.keys() { @link.receiver.resize(stream, @allowed_size(edit rng)) }
+  @link.receiver.resize_shared(allowed_size(@most_per_turn, edit rng))
+  for stream in @link.jobs.keys() {
+    @link.receiver.resize(stream, allowed_size(@most_per_turn, edit rng))
+  }
+
   loop {
     while not @link.buffer.is_empty() { @consume_oldest() }
     @now += 1s
@@ -329,4 +332,32 @@ test "all data goes, in order, once the receiver consumes again" (seed: u32) {
   }
 
   expect user.link.sender.line().is_empty() and user.link.sender.stalls(user.now + 600s).is_empty()
+}
+
+test "busy streams all keep getting turns, whenever they send keepalives" (seed: u32) {
+  var rng = random.new(seed), now = Clock.monotonic()
+  most_per_turn = 1 + rng.below(20)
+  shared_size = allowed_size(most_per_turn, edit rng)
+  var link = link_with(shared_size, all_streams, allowed_size(most_per_turn, edit rng))
+
+  // One is consumed each second. At worst, a stream's own window is short until the whole buffer
+  // has been consumed, and then it's behind a full turn of every other stream.
+  longest_wait = shared_size + all_streams.size * most_per_turn
+  var last_turns = Map<Text, Int>()
+  for second in 1..=3 * longest_wait {
+    now += 1s
+    for log in logs { link.add_bytes(log, 1 + rng.below(3), most_per_turn, now) }
+    for queue in queues {
+      if link.jobs[queue].is_empty() { link.add_job(queue, 1 + rng.below(most_per_turn), now) }
+    }
+
+    link.consume(1)
+    for (stream, _) in link.ask_and_serve(now) { last_turns[stream] = second }
+    for stream in all_streams {
+      expect second - (last_turns.get(stream) else 0) <= longest_wait
+      if rng.below(4) == 0 {
+        link.keep_alive(stream) catch :no_credit(_) {}
+      }
+    }
+  }
 }
