@@ -20,8 +20,15 @@
 11. While my stream keeps its place in line, no stream gets ahead of it, and nothing that other streams
     do lessens what's set aside for it. So once it's ready, its send of that cost succeeds, and an
     addition ahead of it that would take any of its credit is refused for the shared window.
-12. If data is consumed, credit gets through, ready streams send and every cost in line fits the shared
-    window, each stream in line gets its turn, even if every request is lost.
+12. My stream in line gets its turn, even if every request is lost, so long as all of these hold:
+    - Every stream's data is consumed, and credit is announced and gets through.
+    - Every cost in line fits the shared window's size, after any additions and any shrink. To get into
+      line at all, a cost has to be above 0, and be covered by its own window.
+    - Ready streams send.
+    - It keeps its place. Until its turn, it doesn't send more than 0, even as a keepalive, wait in line
+      for more or for 0, call `wait` or `stop_waiting`, or close.
+    - I carry messages as rule 8 says, and close any stream that has lost data.
+    - The pair's running total has room for the costs in line.
 13. A request changes no size, room or limit, and asking what's next, or for the line or the request,
     changes nothing.
 14. Adding to a cost spends no credit and changes no limit. My stream keeps its place, and an addition
@@ -30,7 +37,8 @@
     to it.
 16. I can release a program that makes any of the package's calls.
 17. If I copy README.md's examples and keep to the limits that it gives, all my data goes, in order, once
-    the receiver consumes again.
+    the receiver consumes again. The main limit is that I pick the most that a stream sends in one turn,
+    and both of its windows' sizes stay at least that large.
 
 ## Other rules that a user would notice
 - Closing is the one way that room falls without data being consumed: the sender gives up the

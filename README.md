@@ -78,8 +78,9 @@ for each place that it takes in line, and at most once more for each addition to
 - **If you can split your data, wait for the smallest piece that you'd send,** often 1. Any progress
   then ends the wait. Smaller sends don't add up, so a stream that waits for the whole and sends it in
   parts stays waiting, and can be reported as stalled with nothing left to send.
-- **Don't call `wait` for a small send that passes a blocked one,** such as a keepalive that's refused.
-  Only a stream's latest wait counts, so the keepalive would then end it.
+- **Don't call `wait` for a small send that passes a blocked one,** even if it's refused. Only a stream's
+  latest wait counts, so the small send would then end it.
+- **Give a keepalive a cost of 0** if its stream waits in line. See "Keeping a stream alive".
 - **Share out the shared window.** Unless streams wait in line, whichever sends first gets the credit.
   One that isn't being consumed can hold up to its own size of it either way.
 - **Expect more data after a pause.** A stream that's resized to 0 may still send all of its free room,
@@ -143,11 +144,20 @@ consumed anything, and at the receiver's `next_repeat`:
       if @sender.request() is some(request) { @receiver.accept(request) }
     }
 
-The line has two limits:
-- **A wait that's too large for the shared window holds up the others** until you change or end it. It
-  shows up as a stall, and so do the waits behind it.
-- **So can a ready stream that never sends.** It keeps what's set aside for it, and stays next. It
-  could send, so it isn't reported as stalled.
+A stream in line gets its turn, even if every request is lost, so long as all of these hold:
+- **Every stream's data is consumed, and credit is announced and gets through.**
+- **Every cost in line fits the shared window's size,** after any additions and any shrink. One that's too
+  large holds up the others until the window grows, or you change or end that wait. It shows up as a
+  stall, and so do the waits behind it. One that's too large for its own window never gets into line.
+- **Ready streams send.** One that doesn't keeps what's set aside for it, and stays next. It could send,
+  so it isn't reported as stalled.
+- **The stream keeps its place.** Until its turn, it doesn't send more than 0, wait in line for more or
+  for 0, call `wait` or `stop_waiting`, or close.
+- **Any stream that has lost data is closed,** since that data holds shared credit until then.
+- **The pair's running total has room for the costs in line.** It stops at 2^63 - 1.
+
+A stream that isn't in line may get nothing while the line is busy, so if some streams take turns, have
+them all do so.
 
 The request asks for the shared limit that would make the first unready stream ready, so that a large
 job needn't wait for a repeat. There's none if that limit would pass the largest total. **Carry it
@@ -214,6 +224,22 @@ A refused addition changes nothing, and nor does adding 0. The error is the firs
 | `:not_in_line` | It isn't in line, whatever its wait. Hold the addition over, or call `wait_in_line` for one turn's worth at most. |
 | `:no_credit(:stream)` | Its own window doesn't cover the new cost. Hold the addition over. |
 | `:no_credit(:shared)` | The addition would take credit that's set aside for a stream behind it. This only happens to a ready stream, so send what it's in line for, and line up again for the rest. |
+
+## Keeping a stream alive
+**A keepalive that costs more than 0 can keep a large job from ever going.** Like any such send, it ends
+the stream's turn, so the job goes to the back and loses what was set aside for it. If keepalives come
+sooner than the job can become ready, it never does, and is reported as stalled. So count them as 0 on
+both sides:
+
+    // It costs 0, so it needs no credit, and the stream keeps its place in line.
+    fn Link.keep_alive(edit self, stream: Text) {
+      @sender.send(stream, 0)
+      @receiver.receive(stream, 0)
+    }
+
+Don't wait for one, or add it as a job, where it would be behind the large one. No window limits what
+costs 0, so have the receiver handle it without buffering it. If a keepalive has to cost something, add
+it as a job on a stream of its own.
 
 ## When credit is announced
 A window is announced when it's new or resized, when freed room would at least double the credit that
@@ -295,8 +321,8 @@ Here a pair is *idle* when nothing is buffered or yet to arrive.
   them. The rest hold whatever the other side sends.
 - A pair that has lost data isn't idle until that data's stream closes. Until then, even a cost that
   fits the shared window can hold up the line.
-- Nothing keeps a cost within the shared window's size. If a wait or an addition takes it past that, it
-  holds up the line until you change or end that wait.
+- Nothing keeps a cost within the shared window's size. If a wait, an addition or a shrink leaves it
+  above that, it can hold up the line until the window grows, or you change or end that wait.
 - No credit is granted or requested past a running total of 2^63 - 1, the largest Int.
 - The proofs are about the package's counts. It's up to you to pass the true costs and time, and to keep
   calling `announcements` and `stalls`.
@@ -311,5 +337,9 @@ checks that the proof run refuses a false loop invariant in `announcements` or i
 
 Scripts also add the package to a new project, and release and run a program that makes every call, with
 Int and with record identifiers, and one that adds to a cost with Text.
+
+The examples on this page are only tested: that all of their data goes, in order, after pauses, resizes
+and lost credit, and that busy streams keep getting turns. A script checks that they're the code that
+the tests run.
 
 Amounts are checked at run time, where you pass them in, and a negative one panics.

@@ -213,7 +213,7 @@ fn Sender.shared_credit_for(self, stream: Id) -> Amount {
 
 // Spends credit for data that the caller then sends. It's all or nothing, so to send a part, ask
 // `available` first. A refusal changes nothing, so follow it with `wait` to have a stall reported.
-// A send of more than 0 ends the stream's turn in line.
+// A send of more than 0 ends the stream's turn in line, so give a keepalive a cost of 0.
 pub fn Sender.send(edit self, stream: Id, cost: Amount) fails SenderError {
   claim succeeds == ((old self).available(stream) is some(most) and cost <= most)
   claim if fails { identical(self, old self) }

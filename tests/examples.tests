@@ -82,14 +82,13 @@ fn Link.add_to_last_job(edit self, stream: Text, amount: Amount) -> Bool {
   true
 }
 
-// The rest isn't in README.md.
-
-// README.md takes a keepalive to be a small send that passes a blocked one.
+// It costs 0, so it needs no credit, and the stream keeps its place in line.
 fn Link.keep_alive(edit self, stream: Text) {
-  @sender.send(stream, 1)
-  @receiver.receive(stream, 1)
-  @buffer.push_back((stream, 1))
+  @sender.send(stream, 0)
+  @receiver.receive(stream, 0)
 }
+
+// The rest isn't in README.md.
 
 fn link_with(shared_size: Amount, streams: [Text], size: Amount) -> Link {
   var link = Link { sender: Sender.new(5s), receiver: Receiver.new(shared_size, 1s) }
@@ -238,7 +237,7 @@ test "as many large jobs go with keepalives as without" {
     link.consume(5)
     large_jobs += link.ask_and_serve(start + second * 1s).count(((stream, _)) => stream == "big")
     if sends_keepalives and second % 4 == 0 {
-      link.keep_alive("big") catch :no_credit(_) { continue }
+      link.keep_alive("big")
       keepalives += 1
     }
   }
@@ -355,9 +354,7 @@ test "busy streams all keep getting turns, whenever they send keepalives" (seed:
     for (stream, _) in link.ask_and_serve(now) { last_turns[stream] = second }
     for stream in all_streams {
       expect second - (last_turns.get(stream) else 0) <= longest_wait
-      if rng.below(4) == 0 {
-        link.keep_alive(stream) catch :no_credit(_) {}
-      }
+      if rng.below(4) == 0 { link.keep_alive(stream) }
     }
   }
 }
