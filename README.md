@@ -97,8 +97,7 @@ that's left. Only the rest is free for any stream to spend. A stream is ready on
 set aside, and its send of that cost then succeeds.
 
 Serve the line whenever credit arrives or you've changed a wait, sent or closed a stream. This example
-has a queue of jobs for each stream, and imports `Amount` too. Call its `serve` after you've added or
-consumed anything, and at the receiver's `next_repeat`:
+has a queue of jobs for each stream, and imports `Amount` too:
 
     data Link {
       sender: Sender<Text>,
@@ -143,6 +142,10 @@ consumed anything, and at the receiver's `next_repeat`:
 
       if @sender.request() is some(request) { @receiver.accept(request) }
     }
+
+As you take data out of its buffer, tell the receiver by `consume`. Call `serve` after you've added,
+consumed or resized anything, and at the receiver's `next_repeat`. A job goes whole, in one turn, so
+keep each within both of its windows' sizes. Close a stream only once its queue is empty.
 
 A stream in line gets its turn, even if every request is lost, so long as all of these hold:
 - **Every stream's data is consumed, and credit is announced and gets through.**
@@ -239,7 +242,7 @@ both sides:
 
 Don't wait for one, or add it as a job, where it would be behind the large one. No window limits what
 costs 0, so have the receiver handle it without buffering it. If a keepalive has to cost something, add
-it as a job on a stream of its own.
+it as a job on a stream of its own, which then takes turns like any other.
 
 ## When credit is announced
 A window is announced when it's new or resized, when freed room would at least double the credit that

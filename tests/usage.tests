@@ -47,6 +47,7 @@ test "bytes that are added to a cost go in the same turn" {
   expect held_over == 0
 }
 
+// This receiver never pauses. A real log needs a limit on its turns, as in examples.tests.
 test "a log that adds each new 10 bytes gets its turns beside three busy uploads" {
   start = Clock.monotonic()
   var sender = Sender<Text>.new(5s), receiver = Receiver<Text>.new(1000, 1s)
