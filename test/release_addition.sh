@@ -1,6 +1,10 @@
 #!/bin/sh
-# A program that adds to a cost is released, and ends with no error.
-exec sh test/release/run.sh <<'PROGRAM'
+# A program that adds to a cost is released, whether or not it goes on to do something unrelated.
+set -eu
+
+# Takes the program's last line.
+release() {
+  sh test/release/run.sh <<PROGRAM
 import scope/credit { Receiver, Sender }
 
 fn main() {
@@ -11,5 +15,15 @@ fn main() {
   sender.wait_in_line("log", 10, now)
   sender.add_to_cost("log", 15)
   sender.send("log", 25)
+  $1
 }
 PROGRAM
+}
+
+release ''
+
+printed=$(release 'Console.print("{1s * 2}")')
+if [ "$printed" != 2s ]; then
+  echo "expected 2s, but the program printed: $printed"
+  exit 1
+fi

@@ -1,0 +1,26 @@
+#!/bin/sh
+# A program that copies README.md's examples, and works out a time by multiplying, is released.
+set -eu
+
+examples=$(sed -n '/^## Taking turns/,/^## When credit is announced/s/^    //p' README.md)
+
+printed=$(sh test/release/run.sh <<PROGRAM
+import scope/credit { Amount, Receiver, Sender }
+
+$examples
+
+fn main() {
+  start = Clock.monotonic()
+  var link = Link { sender: Sender.new(5s), receiver: Receiver.new(1000, 1s) }
+  link.open("log", 1000)
+  link.add_job("log", 1, start)
+  link.serve(start + 2 * 1s)
+  Console.print("{link.receiver.shared.buffered} buffered")
+}
+PROGRAM
+)
+
+if [ "$printed" != "1 buffered" ]; then
+  echo "expected 1 buffered, but the program printed: $printed"
+  exit 1
+fi
