@@ -14,6 +14,7 @@ cd app
 stet add "$package" scope/credit >&2
 sed 's,^import credit ,import scope/credit ,' "$package/test/release/every_call.stet" \
   >src/every_call.stet
+cp "$package/test/release/other_work.stet" src
 cat >src/main.stet
 stet release >&2
 out/main </dev/null
