@@ -35,7 +35,7 @@
     that's refused changes nothing.
 15. Adding to a cost never restarts a stall clock, so a stuck stream is reported however often I add
     to it.
-16. I can release a program that makes any of the package's calls.
+16. I can release a program that makes any of the package's calls, whatever other work it does.
 17. If I copy README.md's examples and keep to the limits that it gives, all my data goes, in order, once
     the receiver consumes again. The main limit is that I pick the most that a stream sends in one turn,
     and both of its windows' sizes stay at least that large.

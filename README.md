@@ -338,8 +338,11 @@ loss at the same places of each repeat from starving a window. The tests include
 sides, with the line, additions and requests, and runs with 200,000 streams, in line and not. A script
 checks that the proof run refuses a false loop invariant in `announcements` or in the line's listing.
 
-Scripts also add the package to a new project, and release and run a program that makes every call, with
-Int and with record identifiers, and one that adds to a cost with Text.
+That a program which uses the package can be released is only tested. Scripts add the package to a new
+project, and release and run a program that makes every call, with Int and with record identifiers. They
+do so with and without other work, which multiplies a duration, sorts, reads JSON and standard input,
+and runs each library function that the package names. With Text, they release a program that adds to a
+cost, and one that copies this page's examples.
 
 The examples on this page are only tested: that all of their data goes, in order, after pauses, resizes
 and lost credit, and that busy streams keep getting turns. A script checks that they're the code that

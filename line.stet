@@ -10,7 +10,7 @@
 // A stream stays ready for as long as it keeps its place and its cost isn't raised. So
 // `first_unready` passes each place just once, and at most once more for each raise. Costs are only
 // added up once they're covered, so their sum can't overflow.
-import ./amount { Amount }
+import ./amount { Amount, max_total }
 
 // A stream that's ready, and the cost that it's in line for.
 pub data Turn<Id: Owned> { stream: Id, cost: Amount }
@@ -145,8 +145,10 @@ internal fn Line.can_raise(self, stream: Id, amount: Amount, credit: Amount) -> 
 // Adds to a stream's cost, and keeps its place. Ask `can_raise` first.
 internal fn Line.raise(edit self, stream: Id, amount: Amount, credit: Amount) {
   proved require @is_shared_out(credit) and @entries.has(stream)
-  proved require @entries[stream].cost + amount <= Int.max_value()
   proved require @stays_in_order_if_raised(stream, amount, credit)
+
+  // With `Int.max_value()` here, no program that also runs that function could be released.
+  proved require @entries[stream].cost + amount <= max_total
   claim @is_shared_out(credit) and @same_others(stream, old self)
   claim @entries.get(stream) is some(entry)
     and entry.cost == (old @entries)[stream].cost + amount
