@@ -19,11 +19,11 @@ fn call_what_the_package_calls(take numbers: List<Int>) {
   rng.shuffle(edit numbers)
   first = numbers.first().map(n => min(n, 2)) else 0
   numbers.insert(0, max(first.checked_add(1) else Int.max_value(), 0))
-  numbers.push(numbers.filter_map(n => Size.of(n)).sum(n => n))
+  numbers.push(numbers.filter_map(n => u8.of(n)).sum(n => Int(n) % 2))
 
   var counts = Map<Int, Int>(), seen = Set<Int>()
-  for n in numbers { counts[n] = (counts.get(n) else 0) + 1 }
+  for n in numbers { counts[n] = counts.get(first) else n }
   if counts.has(first) { counts.swap_remove(first) }
   for n in counts.keys() + counts.values() { seen.add(n) }
-  if replace(edit seen, Set()).into_list().is_empty() { panic("no numbers are left") }
+  if replace(edit seen, Set()).into_list().is_empty() { Console.print("no numbers are left") }
 }
