@@ -341,8 +341,8 @@ checks that the proof run refuses a false loop invariant in `announcements` or i
 That a program which uses the package can be released is only tested. Scripts add the package to a new
 project, and release and run a program that makes every call, with Int and with record identifiers. They
 do so with and without other work, which multiplies a duration, sorts, reads JSON and standard input,
-and runs each library function that the package names. With Text, they release a program that adds to a
-cost, and one that copies this page's examples.
+and runs each library function that the package names. One such program says `must not panic`. With
+Text, they release a program that adds to a cost, and one that copies this page's examples.
 
 The examples on this page are only tested: that all of their data goes, in order, after pauses, resizes
 and lost credit, and that busy streams keep getting turns. A script checks that they're the code that

@@ -49,7 +49,8 @@ pub fn Window.limit(self) -> Amount {
 }
 
 internal fn Window.receive(edit self, cost: Amount) {
-  proved require cost <= @credit()
+  // With `cost <= @credit()` here, no importer that says `must not panic` could be released.
+  proved require cost <= @room - @buffered and cost <= max_total - @received
   claim @limit() == (old self).limit()
 
   @received += cost
