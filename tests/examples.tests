@@ -90,8 +90,13 @@ fn Link.keep_alive(edit self, stream: Text) {
 
 // The rest isn't in README.md.
 
-fn link_with(shared_size: Amount, streams: [Text], size: Amount) -> Link {
-  var link = Link { sender: Sender.new(5s), receiver: Receiver.new(shared_size, 1s) }
+fn link_with(
+  shared_size: Amount,
+  streams: [Text],
+  size: Amount,
+  repeat_every: Duration = 1s,
+) -> Link {
+  var link = Link { sender: Sender.new(5s), receiver: Receiver.new(shared_size, repeat_every) }
   for stream in streams { link.open(stream, size) }
   link
 }
@@ -117,10 +122,8 @@ fn Link.add_jobs(edit self, stream: Text, costs: [Amount], now: MonotonicTime) {
   for cost in costs { @add_job(stream, cost, now) }
 }
 
-// Carries the request and the credit, serves the line, and returns what was sent.
-fn Link.ask_and_serve(edit self, now: MonotonicTime) -> List<(Text, Amount)> {
+fn Link.sent_by_serving(edit self, now: MonotonicTime) -> List<(Text, Amount)> {
   earlier = @buffer.size
-  if @sender.request() is some(request) { @receiver.accept(request) }
   @serve(now)
   List.filled_by(@buffer.size - earlier, at => @buffer[earlier + at])
 }
@@ -142,6 +145,67 @@ test "the loop in README.md that serves the line" {
   link.consume(15)
   for message in link.receiver.announcements(now) { link.sender.accept(message) }
   expect link.sender.next_in_line()?.stream == "big"
+}
+
+// 30 have been sent and consumed, which is too little to be announced unasked.
+fn link_after_one_job(
+  shared_size: Amount,
+  size: Amount,
+  start: MonotonicTime,
+  repeat_every: Duration = 1s,
+) -> Link {
+  var link = link_with(shared_size, ["a", "b", "c"], size, repeat_every)
+  link.add_job("a", 30, start)
+  link.serve(start)
+  link.consume(30)
+  link.serve(start)
+  link
+}
+
+test "a job that needs an answer to its request goes in one serving" {
+  start = Clock.monotonic()
+  now = start + 100ms
+  var link = link_after_one_job(shared_size: 100, size: 1000, start: start)
+  link.add_job("a", 80, now)
+  link.serve(now)
+  expect link.receiver.shared.buffered == 80 and link.sender.line().is_empty()
+}
+
+test "one serving sends all that there's room for, in order, even if every call is a repeat" {
+  start = Clock.monotonic()
+  now = start + 100ms
+  var link = link_after_one_job(100, size: 1000, start: start, repeat_every: each(1s, 0s))
+  for (stream, cost) in [("a", 75), ("b", 20), ("c", 10)] { link.add_job(stream, cost, now) }
+  expect link.sent_by_serving(now) == [("a", 75), ("b", 20)]
+  expect link.receiver.shared.buffered == 95
+  expect link.sender.line() == [Place { stream: "c", cost: 10, set_aside: 5 }]
+  expect link.sent_by_serving(now) == []
+
+  link.receiver.consume("a", 5)
+  expect link.sent_by_serving(now) == [("c", 10)]
+  expect link.receiver.shared.buffered == 100
+}
+
+test "a job goes in the same serving as the send that makes its credit due" {
+  start = Clock.monotonic()
+  now = start + 100ms
+  var link = link_after_one_job(shared_size: 1000, size: 100, start: start)
+  link.add_jobs("a", [70, 20], now)
+  expect link.sent_by_serving(now) == [("a", 70), ("a", 20)]
+  expect link.receiver.shared.buffered == 90
+}
+
+test "none of 1,000 jobs waits for a repeat while the buffer is empty" {
+  var rng = random.new(1), now = Clock.monotonic()
+  var link = link_with(100, ["a"], size: 1000)
+  for _ in 0..1000 {
+    cost = 1 + rng.below(100)
+    link.add_job("a", cost, now)
+    expect link.sent_by_serving(now) == [("a", cost)]
+    link.consume(cost)
+    link.serve(now)
+    now += 100ms
+  }
 }
 
 test "jobs that cost 0 go in order, wherever they are in a queue" {
@@ -184,7 +248,7 @@ test "a log fills its turn without losing its place, and holds the rest over" {
   for amount in [15, 40, 1] { link.add_bytes("log", amount, 30, now) }
 
   link.receiver.resize_shared(100)
-  expect link.ask_and_serve(now) == [("log", 30), ("upload", 20), ("log", 30), ("log", 6)]
+  expect link.sent_by_serving(now) == [("log", 30), ("upload", 20), ("log", 30), ("log", 6)]
 }
 
 // The log's backlog passes the shared window in the first case, and its own too in the second.
@@ -206,7 +270,7 @@ test "a log catches up after a pause, and the uploads beside it go on" {
     expect elapsed < 10s or link.unsent("log").sum() <= 200
     if not (1s <= elapsed < pause_ends) { link.consume(100) }
 
-    for (stream, cost) in link.ask_and_serve(now) {
+    for (stream, cost) in link.sent_by_serving(now) {
       expect cost <= 300
       senders.add(stream)
     }
@@ -235,7 +299,7 @@ test "as many large jobs go with keepalives as without" {
   var large_jobs = 0, keepalives = 0
   for second in 1..=600 {
     link.consume(5)
-    large_jobs += link.ask_and_serve(start + second * 1s).count(((stream, _)) => stream == "big")
+    large_jobs += link.sent_by_serving(start + second * 1s).count(((stream, _)) => stream == "big")
     if sends_keepalives and second % 4 == 0 {
       link.keep_alive("big")
       keepalives += 1
@@ -351,7 +415,7 @@ test "busy streams all keep getting turns, whenever they send keepalives" (seed:
     }
 
     link.consume(1)
-    for (stream, _) in link.ask_and_serve(now) { last_turns[stream] = second }
+    for (stream, _) in link.sent_by_serving(now) { last_turns[stream] = second }
     for stream in all_streams {
       expect second - (last_turns.get(stream) else 0) <= longest_wait
       if rng.below(4) == 0 { link.keep_alive(stream) }
