@@ -315,6 +315,7 @@ data User {
   link: Link,
   now: MonotonicTime,
   most_per_turn: Amount,
+  loses_credit: Bool = true,
   added: Map<Text, List<Amount>> = Map(),
   consumed: Map<Text, List<Amount>> = Map(),
 }
@@ -357,7 +358,7 @@ fn User.step(edit self, edit rng: random.Rng, is_paused: Bool) {
     3..=5 => if not is_paused { @consume_oldest() }
     6 => @link.receiver.resize(stream, rng.below(60))
     7 => @link.receiver.resize_shared(rng.below(60))
-    8 => _ = @link.receiver.announcements(@now)  // This credit is lost.
+    8 if @loses_credit => _ = @link.receiver.announcements(@now)
     else => @link.serve(@now)
   }
 
@@ -395,6 +396,52 @@ test "all data goes, in order, once the receiver consumes again" (seed: u32) {
   }
 
   expect user.link.sender.line().is_empty() and user.link.sender.stalls(user.now + 600s).is_empty()
+}
+
+// Repeats are so close that every call is one, or so far apart that only the first is, or between.
+fn any_user(edit rng: random.Rng, loses_credit: Bool) -> User {
+  repeat_every = [-1s, 0s, 1us, 100ms, 1s, 1h][rng.below(6)]
+  link = link_with(rng.below(60), all_streams, rng.below(60), repeat_every)
+  User { link, now: Clock.monotonic(), most_per_turn: 1 + rng.below(20), loses_credit }
+}
+
+test "with nothing lost, serving never leaves a stream in line that there's room for" (seed: u32) {
+  var rng = random.new(seed)
+  var user = any_user(edit rng, loses_credit: false)
+  for _ in 0..100 {
+    user.step(edit rng, is_paused: false)
+    var link = copy user.link
+    link.serve(user.now)
+    if link.sender.line().first() is some(front) {
+      expect front.cost > link.receiver.shared.credit()
+    }
+  }
+}
+
+// A slow model of serving, which carries messages and takes turns far more often than it needs to.
+fn Link.serve_many_times(edit self, now: MonotonicTime) {
+  for _ in 0..20 {
+    for message in @receiver.announcements(now) { @sender.accept(message) }
+    while @sender.next_in_line() is some(turn) {
+      @send_first_job(turn.stream)
+      @line_up(turn.stream, now)
+    }
+
+    if @sender.request() is some(request) { @receiver.accept(request) }
+  }
+}
+
+test "one serving sends what many would, in order, and a second sends nothing" (seed: u32) {
+  var rng = random.new(seed)
+  var user = any_user(edit rng, loses_credit: rng.below(2) == 0)
+  for _ in 0..100 {
+    user.step(edit rng, is_paused: false)
+    var link = copy user.link, model = copy user.link
+    link.serve(user.now)
+    model.serve_many_times(user.now)
+    expect link.buffer == model.buffer and link.sender.line() == model.sender.line()
+    expect link.sent_by_serving(user.now) == []
+  }
 }
 
 test "busy streams all keep getting turns, whenever they send keepalives" (seed: u32) {
