@@ -39,6 +39,9 @@
 17. If I copy README.md's examples and keep to the limits that it gives, all my data goes, in order, once
     the receiver consumes again. The main limit is that I pick the most that a stream sends in one turn,
     and both of its windows' sizes stay at least that large.
+18. If I copy README.md's examples, one serving sends all that serving again and again at that time
+    would, in the same order, and then returns, however close together the repeats are. So serving a
+    second time, with the same time and nothing changed in between, sends nothing more.
 
 ## Other rules that a user would notice
 - Closing is the one way that room falls without data being consumed: the sender gives up the

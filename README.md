@@ -57,7 +57,7 @@ demo/main.stet is a whole program: a print server with a lossy link and a jammed
 | `receive(stream, cost)` | Counts data that has arrived, or fails if the sender had no credit for it. |
 | `consume(stream, amount)` | Counts data that has left the buffer. An amount of 0 always succeeds. |
 | `resize(stream, size)`, `resize_shared(size)` | A window grows at once, and shrinks as data is consumed. |
-| `announcements(now)` | The `Credit` messages to carry now. Call it after changes, and at `next_repeat`. |
+| `announcements(now)` | The `Credit` messages to carry now. Call it after changes, including data or a request arriving, and at `next_repeat`. |
 | `window(stream)`, `shared` | A window's `size`, its `room` (the most it may have to hold) and what's `buffered`. |
 | `is_open(stream)` | Whether a stream's opening has arrived and its closing hasn't. |
 
@@ -132,20 +132,31 @@ has a queue of jobs for each stream, and imports `Amount` too:
     }
 
     fn Link.serve(edit self, now: MonotonicTime) {
-      for message in @receiver.announcements(now) { @sender.accept(message) }
-      while @sender.next_in_line() is some(turn) {
-        @send_first_job(turn.stream)
+      // A send or a request can make more credit due, which only the next pass brings. A pass that
+      // sends nothing may still make a request, so it takes two in a row to show that no more can go.
+      var quiet_passes = 0
+      while quiet_passes < 2 {
+        quiet_passes += 1
+        for message in @receiver.announcements(now) { @sender.accept(message) }
+        while @sender.next_in_line() is some(turn) {
+          @send_first_job(turn.stream)
+          quiet_passes = 0
 
-        // That send ended the wait, so line up again for the stream's next job.
-        @line_up(turn.stream, now)
+          // That send ended the wait, so line up again for the stream's next job.
+          @line_up(turn.stream, now)
+        }
+
+        if @sender.request() is some(request) { @receiver.accept(request) }
       }
-
-      if @sender.request() is some(request) { @receiver.accept(request) }
     }
 
 As you take data out of its buffer, tell the receiver by `consume`. Call `serve` after you've added,
 consumed or resized anything, and at the receiver's `next_repeat`. A job goes whole, in one turn, so
 keep each within both of its windows' sizes. Close a stream only once its queue is empty.
+
+One `serve` sends all that serving again and again at that time would. A job that's short of its own
+window may still have to wait for a repeat, since a request is only for shared credit. Don't loop until
+`announcements` is empty instead: if `repeat_every` is 0, it never is.
 
 A stream in line gets its turn, even if every request is lost, so long as all of these hold:
 - **Every stream's data is consumed, and credit is announced and gets through.**
@@ -167,7 +178,8 @@ job needn't wait for a repeat. There's none if that limit would pass the largest
 after serving the line, whenever it has changed or a shared limit has arrived,** since the receiver
 remembers only the lowest request, and forgets that once it's answered. It's safe to carry it more
 often, and it may be lost, repeated or reordered. If it or its answer is lost, the line may have to
-wait for a repeat.
+wait for a repeat. **The answer comes from `announcements`, so call that after a request or data has
+arrived,** and serve the line again when its credit gets to the sender.
 
 ## Adding to a cost
 If more data arrives for a stream that's in line, `add_to_cost` lets it go in the same turn. The stream
@@ -345,7 +357,8 @@ and runs each library function that the package names. One such program says `mu
 Text, they release a program that adds to a cost, and one that copies this page's examples.
 
 The examples on this page are only tested: that all of their data goes, in order, after pauses, resizes
-and lost credit, and that busy streams keep getting turns. A script checks that they're the code that
+and lost credit, that busy streams keep getting turns, and that one serving returns and leaves nothing
+for a second to send, however close together the repeats are. A script checks that they're the code that
 the tests run.
 
 Amounts are checked at run time, where you pass them in, and a negative one panics.

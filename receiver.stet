@@ -277,6 +277,7 @@ pub fn Receiver.resize_shared(edit self, size: Amount) {
 
 // Takes in a request from the sender, so that the shared limit is announced as soon as it has
 // reached that. One that's already been answered is ignored, and only the lowest is remembered.
+// The answer may be due at once, so call `announcements` afterward.
 pub fn Receiver.accept(edit self, request: Request) {
   spec is_answered = request.limit <= old @last_shared_limit
   spec has_lower = old @requested is some(limit) and limit < request.limit

@@ -36,15 +36,22 @@ fn Link.send_first_job(edit self, stream: Text) {
 }
 
 fn Link.serve(edit self, now: MonotonicTime) {
-  for message in @receiver.announcements(now) { @sender.accept(message) }
-  while @sender.next_in_line() is some(turn) {
-    @send_first_job(turn.stream)
+  // A send or a request can make more credit due, which only the next pass brings. A pass that
+  // sends nothing may still make a request, so it takes two in a row to show that no more can go.
+  var quiet_passes = 0
+  while quiet_passes < 2 {
+    quiet_passes += 1
+    for message in @receiver.announcements(now) { @sender.accept(message) }
+    while @sender.next_in_line() is some(turn) {
+      @send_first_job(turn.stream)
+      quiet_passes = 0
 
-    // That send ended the wait, so line up again for the stream's next job.
-    @line_up(turn.stream, now)
+      // That send ended the wait, so line up again for the stream's next job.
+      @line_up(turn.stream, now)
+    }
+
+    if @sender.request() is some(request) { @receiver.accept(request) }
   }
-
-  if @sender.request() is some(request) { @receiver.accept(request) }
 }
 
 // Adds data that can be split anywhere, such as a log's. Each of its jobs is one turn's worth.
