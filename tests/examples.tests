@@ -202,6 +202,16 @@ test "a job goes in the same serving as the send that makes its credit due" {
   expect link.receiver.shared.buffered == 90
 }
 
+test "a job that gets into line only after a send has its request answered in the same serving" {
+  start = Clock.monotonic()
+  now = start + 100ms
+  var link = link_after_one_job(shared_size: 125, size: 100, start: start)
+
+  // The 60 leaves 10 of a's credit, so more is due, and 35 of the shared credit, so none is.
+  link.add_jobs("a", [60, 40], now)
+  expect link.sent_by_serving(now) == [("a", 60), ("a", 40)]
+}
+
 test "none of 1,000 jobs waits for a repeat while the buffer is empty" {
   var rng = random.new(1), now = Clock.monotonic()
   var link = link_with(100, ["a"], size: 1000)
@@ -412,11 +422,23 @@ fn any_user(edit rng: random.Rng, loses_credit: Bool) -> User {
   User { link, now: Clock.monotonic(), most_per_turn: 1 + rng.below(20), loses_credit }
 }
 
+// A busy link that's often resized keeps little credit unannounced, so a few passes would do for
+// it. Small batches, with the buffer mostly emptied in between, take more.
+fn User.add_batch(edit self, edit rng: random.Rng) {
+  @link.serve(@now)
+  for _ in 0..rng.below(10) { @consume_oldest() }
+  @link.serve(@now)
+  for _ in 0..rng.below(6) {
+    @link.add_job(queues[rng.below(queues.size)], rng.below(@most_per_turn + 1), @now)
+  }
+}
+
 test "with nothing lost, serving never leaves a stream in line that there's room for" (seed: u32) {
   var rng = random.new(seed)
   var user = any_user(edit rng, loses_credit: false)
+  is_busy = each(true, false)
   for _ in 0..100 {
-    user.step(edit rng, is_paused: false)
+    if is_busy { user.step(edit rng, is_paused: false) } else { user.add_batch(edit rng) }
     var link = copy user.link
     link.serve(user.now)
     if link.sender.line().first() is some(front) {
@@ -441,8 +463,9 @@ fn Link.serve_many_times(edit self, now: MonotonicTime) {
 test "one serving sends what many would, in order, and a second sends nothing" (seed: u32) {
   var rng = random.new(seed)
   var user = any_user(edit rng, loses_credit: rng.below(2) == 0)
+  is_busy = each(true, false)
   for _ in 0..100 {
-    user.step(edit rng, is_paused: false)
+    if is_busy { user.step(edit rng, is_paused: false) } else { user.add_batch(edit rng) }
     var link = copy user.link, model = copy user.link
     link.serve(user.now)
     model.serve_many_times(user.now)
