@@ -1,6 +1,6 @@
 # Reviews
 These are as they were written. Since then, the second review's bug has been fixed, and README.md and
-NOTES.md have settled cases 1 to 4 of each list.
+NOTES.md have settled cases 1 to 4 of each list. The owner has accepted case 7 of the first.
 
 ## 2027-01-06, at ec24da7: no bug found
 I tried these from callers that aren't committed:
