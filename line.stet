@@ -147,7 +147,7 @@ internal fn Line.raise(edit self, stream: Id, amount: Amount, credit: Amount) {
   proved require @is_shared_out(credit) and @entries.has(stream)
   proved require @stays_in_order_if_raised(stream, amount, credit)
 
-  // With `Int.max_value()` here, no program that also runs that function could be released.
+  // Calling `Int.max_value` here would stop the release of an importer that calls it too.
   proved require @entries[stream].cost + amount <= max_total
   claim @is_shared_out(credit) and @same_others(stream, old self)
   claim @entries.get(stream) is some(entry)

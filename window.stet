@@ -49,7 +49,7 @@ pub fn Window.limit(self) -> Amount {
 }
 
 internal fn Window.receive(edit self, cost: Amount) {
-  // With `cost <= @credit()` here, no importer that says `must not panic` could be released.
+  // Calling `credit` here would stop the release of an importer that says `must not panic`.
   proved require cost <= @room - @buffered and cost <= max_total - @received
   claim @limit() == (old self).limit()
 
