@@ -158,6 +158,7 @@ One `serve` sends all that serving again and again at that time would. A job tha
 window may still have to wait for a repeat, since a request is only for shared credit. Don't loop until
 `announcements` is empty instead: if `repeat_every` is 0, it never is.
 
+### When a stream gets its turn
 A stream in line gets its turn, even if every request is lost, so long as all of these hold:
 - **Every stream's data is consumed, and credit is announced and gets through.**
 - **Every cost in line fits the shared window's size,** after any additions and any shrink. One that's too
@@ -173,6 +174,7 @@ A stream in line gets its turn, even if every request is lost, so long as all of
 A stream that isn't in line may get nothing while the line is busy, so if some streams take turns, have
 them all do so.
 
+### Requests
 The request asks for the shared limit that would make the first unready stream ready, so that a large
 job needn't wait for a repeat. There's none if that limit would pass the largest total. **Carry it
 after serving the line, whenever it has changed or a shared limit has arrived,** since the receiver
