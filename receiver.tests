@@ -1,3 +1,5 @@
+import ./tests/helpers { credit_for }
+
 // Streams "a" and "b" have windows of 10 each, and share one of 15.
 fn receiver_with_streams() -> Receiver<Text> {
   var receiver = Receiver<Text>.new(15, 1s)
@@ -199,10 +201,6 @@ test "loss that always hits the same places starves no window, if a later place 
   expect heard.size == 3
 }
 
-fn credit_of(stream: Text, serial: Serial, limit: Amount) -> Credit<Text> {
-  :stream(StreamCredit { stream, serial, limit })
-}
-
 test "the shared limit comes first, and only a repeat gives it twice" {
   start = Clock.monotonic()
   var receiver = Receiver<Text>.new(100, 1s)
@@ -213,11 +211,11 @@ test "the shared limit comes first, and only a repeat gives it twice" {
 
   repeat = receiver.announcements(start + 1s)
   expect repeat.size == 5 and repeat[0] == :shared(100) and repeat[1..].has(:shared(100))
-  for serial, stream in ["a", "b", "c"] { expect repeat.has(credit_of(stream, serial, 10)) }
+  for serial, stream in ["a", "b", "c"] { expect repeat.has(credit_for(stream, serial, 10)) }
 
   receiver.resize("b", 20)
   receiver.resize_shared(150)
-  expect receiver.announcements(start + 1500ms) == [:shared(150), credit_of("b", 1, 20)]
+  expect receiver.announcements(start + 1500ms) == [:shared(150), credit_for("b", 1, 20)]
 }
 
 // Checks 400 repeats, which is enough that a fair shuffle won't miss a place by chance.

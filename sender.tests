@@ -1,22 +1,10 @@
-import ./messages { StreamCredit }
-
-fn credit_for(opening: Opening<Text>, limit: Amount) -> Credit<Text> {
-  :stream(StreamCredit { stream: opening.stream, serial: opening.serial, limit })
-}
-
-// Streams "a" and "b" may send 10 each, and 15 between them.
-fn sender_with_credit() -> Sender<Text> {
-  var sender = Sender<Text>.new(5s)
-  for stream in ["a", "b"] { sender.accept(credit_for(sender.open(stream), 10)) }
-  sender.accept(:shared(15))
-  sender
-}
+import ./tests/helpers { credit_for, sender_with, stalled }
 
 test "a stream needs credit from both windows" {
   var sender = Sender<Text>.new(5s)
   opening = sender.open("a")
   expect sender.send("a", 1) fails :no_credit(:both)
-  sender.accept(credit_for(opening, 10))
+  sender.accept(credit_for("a", opening.serial, 10))
   expect sender.send("a", 1) fails :no_credit(:shared)
   sender.accept(:shared(50))
   expect sender.send("a", 11) fails :no_credit(:stream)
@@ -25,13 +13,13 @@ test "a stream needs credit from both windows" {
 }
 
 test "streams draw on the same shared credit" {
-  var sender = sender_with_credit()
+  var sender = sender_with(15, [10, 10])
   sender.send("a", 9)
   expect sender.available("a") == 1 and sender.available("b") == 6
 }
 
 test "a refused send changes nothing" {
-  var sender = sender_with_credit()
+  var sender = sender_with(15, [10, 10])
   sender.send("a", 9)
   before = copy sender
   expect sender.send(each("a", "b", "c"), each(7, 11, max_total)) fails _
@@ -45,29 +33,27 @@ test "the highest limit counts, in any order and however often it comes" (limits
   opening = sender.open("a")
   for limit in limits + limits.reversed() {
     sender.accept(:shared(limit))
-    sender.accept(credit_for(opening, limit))
+    sender.accept(credit_for("a", opening.serial, limit))
   }
 
   expect sender.available("a") == Int(limits.max() else 0)
 }
 
 test "a stream that isn't open can't send, and its credit is ignored" {
-  var sender = sender_with_credit()
-  sender.accept(credit_for(Opening { stream: "c", serial: 2 }, 10))
+  var sender = sender_with(15, [10, 10])
+  sender.accept(credit_for("c", serial: 2, limit: 10))
   expect sender.available("c") is none
   expect sender.send("c", 0) fails :not_open
 }
 
 test "a stream can't be opened twice" {
-  var sender = sender_with_credit()
+  var sender = sender_with(15, [10, 10])
   expect sender.open("a") fails :already_open
   expect sender.available("a") == 10
 }
 
 test "totals and serials are refused rather than wrapped" {
-  var sender = Sender<Text>.new(5s)
-  sender.accept(credit_for(sender.open("a"), max_total))
-  sender.accept(:shared(max_total))
+  var sender = sender_with(max_total, [max_total])
   sender.send("a", max_total)
   expect sender.send("a", 1) fails :exhausted
   sender.next_serial = max_total
@@ -75,7 +61,7 @@ test "totals and serials are refused rather than wrapped" {
 }
 
 test "a closing gives the stream's total, and the shared credit stays spent" {
-  var sender = sender_with_credit()
+  var sender = sender_with(15, [10, 10])
   sender.send("b", 7)
   expect sender.close("b") == Closing { stream: "b", serial: 1, total: 7 }
   expect sender.close("b") fails :not_open
@@ -88,19 +74,15 @@ test "late credit for a closed stream can't be spent by the next one with its id
   first = sender.open("a")
   _ = sender.close("a")
   second = sender.open("a")
-  sender.accept(credit_for(first, 100))
+  sender.accept(credit_for("a", first.serial, 100))
   expect sender.available("a") == 0
-  sender.accept(credit_for(second, 5))
+  sender.accept(credit_for("a", second.serial, 5))
   expect sender.available("a") == 5
-}
-
-fn stalled(sender: Sender<Text>, now: MonotonicTime) -> Text {
-  sender.stalls(now).map(stall => "{stall.stream}:{stall.window}").join(" ")
 }
 
 test "a stall is reported on time, and retrying doesn't put it off" {
   start = Clock.monotonic()
-  var sender = sender_with_credit()
+  var sender = sender_with(15, [10, 10])
   sender.wait("a", 11, start)
   sender.wait("a", 12, start + 4s)
   expect sender.stalls(start + 4999ms).is_empty()
@@ -109,42 +91,42 @@ test "a stall is reported on time, and retrying doesn't put it off" {
 
 test "a stall names the window that's short now" {
   start = Clock.monotonic()
-  var sender = sender_with_credit()
+  var sender = sender_with(15, [10, 10])
   sender.wait("b", 16, start)
-  expect stalled(sender, start + 5s) == "b:both"
-  sender.accept(credit_for(Opening { stream: "b", serial: 1 }, 16))
-  expect stalled(sender, start + 5s) == "b:shared"
+  expect stalled(sender, start + 5s) == "b 16 both 5s"
+  sender.accept(credit_for("b", serial: 1, limit: 16))
+  expect stalled(sender, start + 5s) == "b 16 shared 5s"
   sender.accept(:shared(16))
   expect stalled(sender, start + 5s) == ""
 }
 
 test "a stream whose shared credit keeps going to another is stalled" {
   start = Clock.monotonic()
-  var sender = sender_with_credit()
+  var sender = sender_with(15, [10, 10])
   sender.send("a", 6)
   sender.wait("b", 10, start)
   sender.accept(:shared(16))
   sender.send("a", 4)
-  expect stalled(sender, start + 5s) == "b:shared"
+  expect stalled(sender, start + 5s) == "b 10 shared 5s"
 }
 
 test "a wait ends with a send of its cost, but not with an empty, refused or smaller one" {
   start = Clock.monotonic()
-  var sender = sender_with_credit()
+  var sender = sender_with(15, [10, 10])
   sender.wait("a", 11, start)
   sender.send("a", 0)
   expect sender.send("a", 11) fails :no_credit(:stream)
-  expect stalled(sender, start + 5s) == "a:stream"
+  expect stalled(sender, start + 5s) == "a 11 stream 5s"
   sender.send("a", 1)
-  expect stalled(sender, start + 5s) == "a:stream"
-  raise_limit(edit sender, 12)
+  expect stalled(sender, start + 5s) == "a 11 stream 5s"
+  sender.accept(credit_for("a", serial: 0, limit: 12))
   sender.send("a", 11)
   expect stalled(sender, start + 5s) == ""
 }
 
 test "a stream that stops waiting or closes isn't stalled" {
   start = Clock.monotonic()
-  var sender = sender_with_credit()
+  var sender = sender_with(15, [10, 10])
   for stream in ["a", "b"] { sender.wait(stream, 11, start) }
   sender.stop_waiting("a")
   _ = sender.close("b")
@@ -154,14 +136,14 @@ test "a stream that stops waiting or closes isn't stalled" {
 }
 
 test "a refused send doesn't start a wait" {
-  var sender = sender_with_credit()
+  var sender = sender_with(15, [10, 10])
   expect sender.send("a", 11) fails :no_credit(:stream)
   expect stalled(sender, MonotonicTime.distant_future()) == ""
 }
 
 test "a stream keeps its credit and its wait, whatever the others do" {
   start = Clock.monotonic()
-  var sender = sender_with_credit()
+  var sender = sender_with(15, [10, 10])
   sender.wait("b", 11, start)
 
   _ = sender.open("c")
@@ -182,28 +164,12 @@ test "a stall takes as long as the user asked, however short or long that is" {
   sender.wait("a", 1, start)
   expect stalled(sender, MonotonicTime.distant_past()) == ""
   expect stalled(sender, start + stall_after - 1us) == ""
-  expect stalled(sender, start + stall_after) == "a:both"
-}
-
-// A stream "a" that has a limit of 10 and has sent nothing, under a shared limit of 100.
-fn sender_with_one_stream() -> Sender<Text> {
-  var sender = Sender<Text>.new(5s)
-  sender.accept(credit_for(sender.open("a"), 10))
-  sender.accept(:shared(100))
-  sender
-}
-
-fn raise_limit(edit sender: Sender<Text>, limit: Amount) {
-  sender.accept(credit_for(Opening { stream: "a", serial: 0 }, limit))
-}
-
-fn stall_of(cost: Amount, waited: Duration) -> Stall<Text> {
-  Stall { stream: "a", window: :stream, cost, waited }
+  expect stalled(sender, start + stall_after) == "a 1 both {stall_after}"
 }
 
 test "keepalives don't hide a send that never fits" {
   start = Clock.monotonic()
-  var sender = sender_with_one_stream()
+  var sender = sender_with(100, [10])
   for second in 0..=600 {
     waited = second * 1s
     sender.wait("a", 20, start + waited)
@@ -212,51 +178,51 @@ test "keepalives don't hide a send that never fits" {
     if second % 4 == 0 {
       sender.send("a", 1)
       limit = 11 + second / 4
-      raise_limit(edit sender, limit)
+      sender.accept(credit_for("a", serial: 0, limit: limit))
       sender.accept(:shared(90 + limit))
     }
 
-    expect sender.stalls(start + waited) == if second < 5 { [] } else { [stall_of(20, waited)] }
+    expect stalled(sender, start + waited) == if second < 5 { "" } else { "a 20 stream {waited}" }
   }
 }
 
 test "a smaller send leaves a wait's cost and clock alone" {
   start = Clock.monotonic()
-  var sender = sender_with_one_stream()
+  var sender = sender_with(100, [10])
   sender.wait("a", 20, start)
   sender.send("a", 1)
   sender.wait("a", 20, start + 4s)
   expect sender.stalls(start + 4999ms).is_empty()
-  expect sender.stalls(start + 5s) == [stall_of(20, 5s)]
+  expect stalled(sender, start + 5s) == "a 20 stream 5s"
   sender.send("a", 1)
-  expect sender.stalls(start + 9s) == [stall_of(20, 9s)]
+  expect stalled(sender, start + 9s) == "a 20 stream 9s"
 }
 
 test "smaller sends don't add up to end a wait" {
   start = Clock.monotonic()
-  var sender = sender_with_one_stream()
+  var sender = sender_with(100, [10])
   sender.wait("a", 20, start)
-  raise_limit(edit sender, 60)
+  sender.accept(credit_for("a", serial: 0, limit: 60))
   for _ in 0..2 { sender.send("a", 19) }
   expect sender.available("a") == 22 and sender.stalls(start + 5s).is_empty()
   sender.send("a", 19)
-  expect sender.stalls(start + 6s) == [stall_of(20, 6s)]
+  expect stalled(sender, start + 6s) == "a 20 stream 6s"
 }
 
 test "a send of at least the cost ends a wait, and the next wait has a new clock" {
   start = Clock.monotonic()
-  var sender = sender_with_one_stream()
+  var sender = sender_with(100, [10])
   sender.wait("a", 20, start)
-  raise_limit(edit sender, 25)
+  sender.accept(credit_for("a", serial: 0, limit: 25))
   sender.send("a", each(20, 25))
   expect sender.stalls(start + 60s).is_empty()
   sender.wait("a", 20, start + 60s)
-  expect sender.stalls(start + 65s) == [stall_of(20, 5s)]
+  expect stalled(sender, start + 65s) == "a 20 stream 5s"
 }
 
 test "the latest wait's cost is the one to meet, and a send of 0 meets none" {
   start = Clock.monotonic()
-  var sender = sender_with_one_stream()
+  var sender = sender_with(100, [10])
   sender.wait("a", 20, start)
   sender.wait("a", 6, start + 2s)
   sender.send("a", 6)
@@ -264,17 +230,17 @@ test "the latest wait's cost is the one to meet, and a send of 0 meets none" {
   sender.wait("a", 0, start + 60s)
   sender.send("a", 0)
   sender.wait("a", 20, start + 63s)
-  expect sender.stalls(start + 65s) == [stall_of(20, 5s)]
+  expect stalled(sender, start + 65s) == "a 20 stream 5s"
 }
 
 test "a stream that splits its data ends its wait by any progress only if it waited for a piece" {
   start = Clock.monotonic()
-  (wanted, expected) = each((1, ""), (20, "a:stream"))
-  var sender = sender_with_one_stream()
+  (wanted, expected) = each((1, ""), (20, "a 20 stream 5s"))
+  var sender = sender_with(100, [10])
   sender.send("a", 10)
   sender.wait("a", wanted, start)
   for limit in [20, 30] {
-    raise_limit(edit sender, limit)
+    sender.accept(credit_for("a", serial: 0, limit: limit))
     sender.send("a", 10)
   }
 

@@ -1,35 +1,9 @@
 // Streams taking turns at the shared window, as a user sees it.
-import credit { Amount, Receiver, Request, Sender, Stall, StreamCredit, Turn }
-
-const names: List<Text> = ["a", "b", "c"]
-
-// Streams "a", "b" and "c" have sent nothing, and each has its own limit.
-fn sender_with(shared: Amount, limits: [Amount; 3] = [100, 100, 100]) -> Sender<Text> {
-  var sender = Sender<Text>.new(5s)
-  for at, stream in names {
-    opening = sender.open(stream)
-    sender.accept(:stream(StreamCredit { stream, serial: opening.serial, limit: limits[at] }))
-  }
-
-  sender.accept(:shared(shared))
-  sender
-}
-
-fn raise_limit_of_a(edit sender: Sender<Text>, limit: Amount) {
-  sender.accept(:stream(StreamCredit { stream: "a", serial: 0, limit }))
-}
-
-// "a 20/30" means that a is in line for 30, with 20 set aside.
-fn listed(sender: Sender<Text>) -> Text {
-  sender.line().map(place => "{place.stream} {place.set_aside}/{place.cost}").join(", ")
-}
+import credit { Receiver, Request, Sender, Turn }
+import ./helpers { credit_for, lined_up, listed, names, sender_with, stalled }
 
 fn available(sender: Sender<Text>) -> Text {
   names.map(name => "{sender.available(name) else panic("it's closed")}").join(" ")
-}
-
-fn stalled(sender: Sender<Text>, now: MonotonicTime) -> Text {
-  sender.stalls(now).map(stall => "{stall.stream}:{stall.window}:{stall.waited}").sorted().join(" ")
 }
 
 test "shared credit is set aside for the line, and only the rest is free" {
@@ -61,13 +35,13 @@ test "a stream is in line only while its own window covers a cost above 0" {
   expect listed(sender) == "" and sender.request() is none and sender.available("b") == 20
 
   sender.wait_in_line("b", 15, start)
-  expect stalled(sender, start + 5s) == "a:both:5s"
+  expect stalled(sender, start + 5s) == "a 30 both 5s"
 
-  raise_limit_of_a(edit sender, 30)
+  sender.accept(credit_for("a", serial: 0, limit: 30))
   expect listed(sender) == "b 15/15, a 5/30" and sender.request() == Request { limit: 45 }
 
   sender.wait_in_line("c", 1, start + 5s)
-  for limit in [30, 50] { raise_limit_of_a(edit sender, limit) }
+  for limit in [30, 50] { sender.accept(credit_for("a", serial: 0, limit: limit)) }
   expect listed(sender) == "b 15/15, a 5/30, c 0/1"
 
   sender.wait_in_line("a", 51, start + 5s)
@@ -92,7 +66,7 @@ test "waiting for more, or a smaller send, goes to the back and keeps the clock"
 
   sender.send("b", 4)
   expect listed(sender) == "c 10/10, a 6/13, b 0/10" and sender.request() == Request { limit: 27 }
-  expect stalled(sender, start + 5s) == "a:shared:5s b:shared:5s"
+  expect stalled(sender, start + 5s) == "a 13 shared 5s, b 10 shared 5s"
 }
 
 test "a wait that's too large holds up the others until it's changed or ended" {
@@ -101,11 +75,11 @@ test "a wait that's too large holds up the others until it's changed or ended" {
   sender.wait_in_line("a", 80, start)
   sender.wait_in_line("b", 5, start + 1s)
   now = start + 6s
-  expect stalled(sender, now) == "a:shared:6s b:shared:5s"
+  expect stalled(sender, now) == "a 80 shared 6s, b 5 shared 5s"
 
   sender.wait("a", 80, now)
   expect listed(sender) == "b 5/5" and sender.available("c") == 45
-  expect sender.stalls(now) == [Stall { stream: "a", window: :shared, cost: 80, waited: 6s }]
+  expect stalled(sender, now) == "a 80 shared 6s"
 
   sender.wait_in_line("a", 80, now)
   expect listed(sender) == "b 5/5, a 45/80"
@@ -138,8 +112,8 @@ test "a smaller send takes a stream out of line if its own window no longer cove
   sender.wait_in_line("a", 10, start)
   sender.send("a", 1)
   sender.wait_in_line("b", 15, start)
-  expect listed(sender) == "b 15/15" and stalled(sender, start + 5s) == "a:both:5s"
-  raise_limit_of_a(edit sender, 11)
+  expect listed(sender) == "b 15/15" and stalled(sender, start + 5s) == "a 10 both 5s"
+  sender.accept(credit_for("a", serial: 0, limit: 11))
   expect listed(sender) == "b 15/15, a 4/10"
 }
 
@@ -212,29 +186,13 @@ test "each stream gets its turn even if every request is lost" {
   }
 }
 
-// The streams wait in line for these costs, "a" first.
-fn lined_up(shared: Amount, costs: [Amount], start: MonotonicTime) -> Sender<Text> {
-  var sender = sender_with(shared)
-  for at, cost in costs { sender.wait_in_line(names[at], cost, start) }
-  sender
-}
-
-fn shared_stall(stream: Text, cost: Amount) -> Stall<Text> {
-  Stall { stream, window: :shared, cost, waited: 5s }
-}
-
-fn sorted_stalls(sender: Sender<Text>, now: MonotonicTime) -> List<Stall<Text>> {
-  sender.stalls(now).sorted_by(stall => stall.stream[..])
-}
-
 test "a stream that adds to its cost keeps its place and its clock" {
   start = Clock.monotonic()
   var sender = lined_up(20, [30, 5, 5], start)
   sender.add_to_cost("a", 10)
   sender.add_to_cost("b", 2)
   expect listed(sender) == "a 20/40, b 0/7, c 0/5" and sender.request() == Request { limit: 40 }
-  expect sorted_stalls(sender, start + 5s)
-    == [shared_stall("a", 40), shared_stall("b", 7), shared_stall("c", 5)]
+  expect stalled(sender, start + 5s) == "a 40 shared 5s, b 7 shared 5s, c 5 shared 5s"
 
   sender.accept(:shared(30))
   expect sender.next_in_line() is none
@@ -262,7 +220,7 @@ test "a ready stream that adds to its cost may have to wait for the rest" {
   expect listed(sender) == "a 10/10, b 10/15" and sender.available("c") == 0
   expect sender.next_in_line() == Turn { stream: "a", cost: 10 }
   expect sender.request() == Request { limit: 25 }
-  expect sender.stalls(start + 5s) == [shared_stall("b", 15)]
+  expect stalled(sender, start + 5s) == "b 15 shared 5s"
   sender.accept(:shared(25))
   expect listed(sender) == "a 10/10, b 15/15" and sender.request() is none
 }
@@ -290,8 +248,7 @@ test "only a stream that's in line can add to its cost" {
   expect sender.add_to_cost("c", 0) fails :not_in_line
   expect sender.add_to_cost("d", 1) fails :not_open
   expect listed(sender) == ""
-  expect sorted_stalls(sender, start + 5s)
-    == [shared_stall("a", 30), Stall { stream: "b", window: :both, cost: 101, waited: 5s }]
+  expect stalled(sender, start + 5s) == "a 30 shared 5s, b 101 both 5s"
 
   sender.wait_in_line("c", 0, start)
   expect sender.add_to_cost("c", 1) fails :not_in_line
@@ -325,6 +282,7 @@ test "a stuck stream is reported however often it adds to its cost" {
   for second in 1..=60 {
     waited = second * 1s
     sender.add_to_cost("a", 1)
-    expect stalled(sender, start + waited) == if second < 5 { "" } else { "a:shared:{waited}" }
+    expected = if second < 5 { "" } else { "a {30 + second} shared {waited}" }
+    expect stalled(sender, start + waited) == expected
   }
 }
