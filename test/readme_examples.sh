@@ -8,7 +8,7 @@ exec awk '
     examples++
   }
 
-  { line = $0; sub(/^ +/, "", line) }
+  { line = $0; sub(/^ *(pub )?/, "", line) }
   line == "" { next }
   FILENAME != "README.md" { tested = tested "\n" line; next }
   /^    / { example = example "\n" line; next }
@@ -19,4 +19,4 @@ exec awk '
     if (!examples) { print "found no examples"; status = 1 }
     exit status
   }
-' tests/examples.tests tests/usage.tests README.md
+' tests/link.tests tests/usage.tests README.md

@@ -1,6 +1,7 @@
 // Streams taking turns at the shared window, as a user sees it.
-import credit { Receiver, Request, Sender, Turn }
+import credit { Request, Sender, Turn }
 import ./helpers { credit_for, lined_up, listed, names, sender_with, stalled }
+import ./link { link_with }
 
 fn available(sender: Sender<Text>) -> Text {
   names.map(name => "{sender.available(name) else panic("it's closed")}").join(" ")
@@ -131,35 +132,19 @@ test "a request may reach the largest total, but not pass it" {
 // Each lines up again when it has sent. Returns the turns that were taken, and when.
 fn print_jobs(duration: Duration, carries_requests: Bool) -> List<(Duration, Turn<Text>)> {
   start = Clock.monotonic()
-  var sender = Sender<Text>.new(5s), receiver = Receiver<Text>.new(100, 1s)
-  for stream in ["small", "big"] { receiver.open(sender.open(stream), size: 200) }
-  for message in receiver.announcements(start) { sender.accept(message) }
+  var link = link_with(100, ["small", "big"], size: 200)
+  link.add_jobs("small", [5; 20], start)
+  expect link.serve_once(start).size == 20
 
-  // Whose each 5 in the buffer is, oldest first.
-  var buffer = Deque<Text>()
-  for _ in 0..20 {
-    sender.send("small", 5)
-    receiver.receive("small", 5)
-    buffer.push_back("small")
-  }
-
-  sender.wait_in_line("big", 30, start)
-  sender.wait_in_line("small", 5, start)
+  // That's more than either can send in the time.
+  link.add_jobs("big", [30; 100], start)
+  link.add_jobs("small", [5; 100], start)
 
   var turns = List<(Duration, Turn<Text>)>(), elapsed = 0s
   while elapsed < duration {
     elapsed += 10ms
-    now = start + elapsed
-    if buffer.pop_front() is some(oldest) { receiver.consume(oldest, 5) }
-    if carries_requests and sender.request() is some(request) { receiver.accept(request) }
-    for message in receiver.announcements(now) { sender.accept(message) }
-    while sender.next_in_line() is some(turn) {
-      sender.send(turn.stream, turn.cost)
-      receiver.receive(turn.stream, turn.cost)
-      for _ in 0..turn.cost / 5 { buffer.push_back(turn.stream) }
-      sender.wait_in_line(turn.stream, turn.cost, now)
-      turns.push((elapsed, turn))
-    }
+    link.consume(5)
+    for turn in link.serve_once(start + elapsed, carries_requests) { turns.push((elapsed, turn)) }
   }
 
   turns

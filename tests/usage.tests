@@ -1,6 +1,7 @@
 // What a user of the package writes.
 import credit { Closing, Credit, Opening, Receiver, Request, Sender, StreamCredit, Turn }
 import json { Json }
+import ./link { link_with }
 
 test "the example in README.md" {
   now = Clock.monotonic()
@@ -50,34 +51,24 @@ test "bytes that are added to a cost go in the same turn" {
 // This receiver never pauses. A real log needs a limit on its turns, as in examples.tests.
 test "a log that adds each new 10 bytes gets its turns beside three busy uploads" {
   start = Clock.monotonic()
-  var sender = Sender<Text>.new(5s), receiver = Receiver<Text>.new(1000, 1s)
-  for stream in ["a", "b", "c", "log"] {
-    receiver.open(sender.open(stream), size: 10_000)
-    for message in receiver.announcements(start) { sender.accept(message) }
-    sender.wait_in_line(stream, if stream == "log" { 10 } else { 300 }, start)
-  }
+  var link = link_with(1000, ["a", "b", "c", "log"], size: 10_000)
+  _ = link.serve_once(start)
 
-  // Every 10 ms, 10 bytes are logged and 100 leave the buffer, which has whose each 10 is.
-  var buffer = Deque<Text>(), unsent = 10
+  // That's more than an upload can send in the time.
+  for upload in ["a", "b", "c"] { link.add_jobs(upload, [300; 100], start) }
+  link.add_job("log", 10, start)
+
+  // Every 10 ms, 10 bytes are logged and 100 leave the buffer.
+  var unsent = 10
   for tick in 1..=500 {
     now = start + tick * 10ms
     unsent += 10
-    sender.add_to_cost("log", 10) catch :not_in_line { sender.wait_in_line("log", unsent, now) }
-    for _ in 0..10 {
-      if buffer.pop_front() is some(oldest) { receiver.consume(oldest, 10) }
-    }
-
-    if sender.request() is some(request) { receiver.accept(request) }
-    for message in receiver.announcements(now) { sender.accept(message) }
-    while sender.next_in_line() is some(turn) {
-      sender.send(turn.stream, turn.cost)
-      receiver.receive(turn.stream, turn.cost)
-      for _ in 0..turn.cost / 10 { buffer.push_back(turn.stream) }
+    link.add_bytes("log", 10, most_per_turn: Int.max_value(), now: now)
+    link.consume(100)
+    for turn in link.serve_once(now) {
       if turn.stream == "log" {
         expect turn.cost == unsent
         unsent = 0
-      } else {
-        sender.wait_in_line(turn.stream, 300, now)
       }
     }
 
