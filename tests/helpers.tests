@@ -1,5 +1,5 @@
 // Helpers that several files of tests use.
-import credit { Amount, Credit, Sender, Serial, StreamCredit }
+import credit { Amount, Credit, Opening, Receiver, Sender, Serial, StreamCredit }
 
 pub const names: List<Text> = ["a", "b", "c"]
 
@@ -39,4 +39,41 @@ pub fn stalled(sender: Sender<Text>, now: MonotonicTime) -> Text {
     .map(stall => "{stall.stream} {stall.cost} {stall.window} {stall.waited}")
     .sorted()
     .join(", ")
+}
+
+// Opens one stream for each size, with the same names and serials as `sender_with` does. Nothing
+// has been announced, and repeats are 1 s apart.
+pub fn receiver_with(shared_size: Amount, sizes: [Amount]) -> Receiver<Text> {
+  var receiver = Receiver<Text>.new(shared_size, 1s)
+  for serial, size in sizes {
+    receiver.open(Opening { stream: names[serial], serial }, size)
+  }
+
+  receiver
+}
+
+// A shared window of 100 that was announced at `start`, since when 45 has arrived and been
+// consumed.
+pub fn receiver_with_freed_room(start: MonotonicTime) -> Receiver<Text> {
+  var receiver = receiver_with(100, [200])
+  _ = receiver.announcements(start)
+  pass_through(edit receiver, 45)
+  receiver
+}
+
+// Data arrives on "a", and is consumed.
+pub fn pass_through(edit receiver: Receiver<Text>, cost: Amount) {
+  receiver.receive("a", cost)
+  receiver.consume("a", cost)
+}
+
+// What's announced, with each window's name and limit, in order of name.
+pub fn announced(edit receiver: Receiver<Text>, now: MonotonicTime) -> Text {
+  receiver.announcements(now)
+    .map(credit => match credit {
+      :shared(limit) => "shared={limit}"
+      :stream(granted) => "{granted.stream}={granted.limit}"
+    })
+    .sorted()
+    .join(" ")
 }

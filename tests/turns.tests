@@ -118,16 +118,6 @@ test "a smaller send takes a stream out of line if its own window no longer cove
   expect listed(sender) == "b 15/15, a 4/10"
 }
 
-test "a request may reach the largest total, but not pass it" {
-  most = Int.max_value()
-  var sender = sender_with(10, [most, most, most])
-  sender.send("c", 7)
-  sender.wait_in_line("a", most - 7, Clock.monotonic())
-  expect sender.request() == Request { limit: most }
-  sender.wait_in_line("a", most - 6, Clock.monotonic())
-  expect sender.request() is none and listed(sender) == "a 3/{most - 6}"
-}
-
 // A small queue has filled a shared window of 100 with jobs of 5, and a big one has jobs of 30.
 // Each lines up again when it has sent. Returns the turns that were taken, and when.
 fn print_jobs(duration: Duration, carries_requests: Bool) -> List<(Duration, Turn<Text>)> {

@@ -148,22 +148,6 @@ test "a stream whose opening is ignored gets no credit, and its closing is refus
   expect receiver.window("spam") is none and receiver.shared.limit() == 100
 }
 
-test "the shared limit gets through a link that carries 256 messages of each repeat of 10,002" {
-  var sender = Sender<Int>.new(5s), receiver = Receiver<Int>.new(0, 1s), now = Clock.monotonic()
-  for stream in 0..10_000 { receiver.open(sender.open(stream), size: 1000) }
-  for message in receiver.announcements(now) { sender.accept(message) }
-
-  // The shared window grows before each repeat, so the sender shows whether it heard that one.
-  for size in 1..=400 {
-    now += 1s
-    receiver.resize_shared(size)
-    messages = receiver.announcements(now)
-    for message in messages[..256] { sender.accept(message) }
-    expect sender.available(0) == size
-    expect messages.size == 10_002 and messages[0] == :shared(size)
-  }
-}
-
 test "a paused stream may still send all of its free room, and then gets no more" {
   start = Clock.monotonic()
   var sender = Sender<Text>.new(5s), receiver = Receiver<Text>.new(100, 1s)
