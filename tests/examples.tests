@@ -124,52 +124,6 @@ test "a job that costs 0 needs no credit, but doesn't pass the job ahead of it" 
   expect link.buffered("a") == [0, 5, 0] and link.sender.stalls(now + 600s).is_empty()
 }
 
-test "a log fills its turn without losing its place, and holds the rest over" {
-  now = Clock.monotonic()
-  var link = link_with(0, ["log", "upload"], size: 100)
-  link.serve(now)
-  link.add_bytes("log", 10, 30, now)
-  link.add_job("upload", 20, now)
-  for amount in [15, 40, 1] { link.add_bytes("log", amount, 30, now) }
-
-  link.receiver.resize_shared(100)
-  expect link.sent_by_serving(now) == [("log", 30), ("upload", 20), ("log", 30), ("log", 6)]
-}
-
-// The log's backlog passes the shared window in the first case, and its own too in the second.
-test "a log catches up after a pause, and the uploads beside it go on" {
-  (size, pause_ends) = each((10_000, 2s), (1000, 3s))
-  start = Clock.monotonic()
-  var link = link_with(1000, ["a", "b", "c", "log"], size)
-  link.serve(start)
-
-  // That's more than an upload can send in the time.
-  for upload in ["a", "b", "c"] { link.add_jobs(upload, [300; 1000], start) }
-  link.add_bytes("log", 10, 300, start)
-
-  var senders = Set<Text>()
-  for tick in 1..=6000 {
-    elapsed = tick * 10ms
-    now = start + elapsed
-    link.add_bytes("log", 10, most_per_turn: 300, now: now)
-    expect elapsed < 10s or link.unsent("log").sum() <= 200
-    if not (1s <= elapsed < pause_ends) { link.consume(100) }
-
-    for (stream, cost) in link.sent_by_serving(now) {
-      expect cost <= 300
-      senders.add(stream)
-    }
-
-    expect link.sender.stalls(now) == []
-    if tick % 100 == 0 {
-      expect elapsed < 10s or senders.size == 4
-      senders = Set()
-    }
-  }
-
-  expect link.receiver.window("log")?.received == 60_010 - link.unsent("log").sum()
-}
-
 test "as many large jobs go with keepalives as without" {
   (sends_keepalives, expected_keepalives) = each((false, 0), (true, 150))
   start = Clock.monotonic()

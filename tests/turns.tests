@@ -1,10 +1,37 @@
-// Streams taking turns at the shared window, as a user sees it.
+// Streams taking turns at the shared window.
 import credit { Request, Sender, Turn }
-import ./helpers { credit_for, lined_up, listed, names, sender_with, stalled }
+import ./helpers { credit_for, listed, names, sender_with, stalled }
 import ./link { link_with }
 
 fn available(sender: Sender<Text>) -> Text {
   names.map(name => "{sender.available(name) else panic("it's closed")}").join(" ")
+}
+
+// A small queue has filled a shared window of 100 with jobs of 5, and a big one has jobs of 30.
+// Each lines up again when it has sent. Returns the turns that were taken, and when.
+fn print_jobs(duration: Duration, carries_requests: Bool) -> List<(Duration, Turn<Text>)> {
+  start = Clock.monotonic()
+  var link = link_with(100, ["small", "big"], size: 200)
+  link.add_jobs("small", [5; 20], start)
+  expect link.serve_once(start).size == 20
+
+  // That's more than either can send in the time.
+  link.add_jobs("big", [30; 100], start)
+  link.add_jobs("small", [5; 100], start)
+
+  var turns = List<(Duration, Turn<Text>)>(), elapsed = 0s
+  while elapsed < duration {
+    elapsed += 10ms
+    link.consume(5)
+    for turn in link.serve_once(start + elapsed, carries_requests) { turns.push((elapsed, turn)) }
+  }
+
+  turns
+}
+
+fn alternates(turns: [(Duration, Turn<Text>)]) -> Bool {
+  streams = List<Text>.filled_by(turns.size, at => if at % 2 == 0 { "big" } else { "small" })
+  turns.map(((_, turn)) => turn.stream) == streams
 }
 
 test "shared credit is set aside for the line, and only the rest is free" {
@@ -118,33 +145,6 @@ test "a smaller send takes a stream out of line if its own window no longer cove
   expect listed(sender) == "b 15/15, a 4/10"
 }
 
-// A small queue has filled a shared window of 100 with jobs of 5, and a big one has jobs of 30.
-// Each lines up again when it has sent. Returns the turns that were taken, and when.
-fn print_jobs(duration: Duration, carries_requests: Bool) -> List<(Duration, Turn<Text>)> {
-  start = Clock.monotonic()
-  var link = link_with(100, ["small", "big"], size: 200)
-  link.add_jobs("small", [5; 20], start)
-  expect link.serve_once(start).size == 20
-
-  // That's more than either can send in the time.
-  link.add_jobs("big", [30; 100], start)
-  link.add_jobs("small", [5; 100], start)
-
-  var turns = List<(Duration, Turn<Text>)>(), elapsed = 0s
-  while elapsed < duration {
-    elapsed += 10ms
-    link.consume(5)
-    for turn in link.serve_once(start + elapsed, carries_requests) { turns.push((elapsed, turn)) }
-  }
-
-  turns
-}
-
-fn alternates(turns: [(Duration, Turn<Text>)]) -> Bool {
-  streams = List<Text>.filled_by(turns.size, at => if at % 2 == 0 { "big" } else { "small" })
-  turns.map(((_, turn)) => turn.stream) == streams
-}
-
 test "a large job takes turns with a busy queue of small ones" {
   turns = print_jobs(700ms, carries_requests: true)
   expect turns[0] == (60ms, Turn { stream: "big", cost: 30 })
@@ -158,106 +158,5 @@ test "each stream gets its turn even if every request is lost" {
     turns = print_jobs(seconds * 1s, carries_requests: false)
     expect turns.size >= earlier + 2 and alternates(turns)
     earlier = turns.size
-  }
-}
-
-test "a stream that adds to its cost keeps its place and its clock" {
-  start = Clock.monotonic()
-  var sender = lined_up(20, [30, 5, 5], start)
-  sender.add_to_cost("a", 10)
-  sender.add_to_cost("b", 2)
-  expect listed(sender) == "a 20/40, b 0/7, c 0/5" and sender.request() == Request { limit: 40 }
-  expect stalled(sender, start + 5s) == "a 40 shared 5s, b 7 shared 5s, c 5 shared 5s"
-
-  sender.accept(:shared(30))
-  expect sender.next_in_line() is none
-  sender.accept(:shared(47))
-  expect listed(sender) == "a 40/40, b 7/7, c 0/5"
-  sender.send("a", 40)
-  expect sender.next_in_line() == Turn { stream: "b", cost: 7 }
-}
-
-test "free credit covers an addition, and a send has to reach the new cost" {
-  var sender = lined_up(50, [10, 10], Clock.monotonic())
-  sender.add_to_cost("a", 25)
-  expect listed(sender) == "a 35/35, b 10/10" and sender.available("c") == 5
-  expect sender.next_in_line() == Turn { stream: "a", cost: 35 }
-  sender.add_to_cost("a", 0)
-  expect listed(sender) == "a 35/35, b 10/10"
-  sender.send("a", 10)
-  expect listed(sender) == "b 10/10, a 30/35"
-}
-
-test "a ready stream that adds to its cost may have to wait for the rest" {
-  start = Clock.monotonic()
-  var sender = lined_up(20, [10, 5], start)
-  sender.add_to_cost("b", 10)
-  expect listed(sender) == "a 10/10, b 10/15" and sender.available("c") == 0
-  expect sender.next_in_line() == Turn { stream: "a", cost: 10 }
-  expect sender.request() == Request { limit: 25 }
-  expect stalled(sender, start + 5s) == "b 15 shared 5s"
-  sender.accept(:shared(25))
-  expect listed(sender) == "a 10/10, b 15/15" and sender.request() is none
-}
-
-test "a stream's own window has to cover an addition, and waiting for more still goes to the back" {
-  start = Clock.monotonic()
-  var sender = lined_up(20, [30, 5], start)
-  expect sender.add_to_cost("a", 71) fails :no_credit(:stream)
-  expect listed(sender) == "a 20/30, b 0/5"
-  sender.add_to_cost("a", 70)
-  expect listed(sender) == "a 20/100, b 0/5"
-  expect sender.add_to_cost("a", 1) fails :no_credit(:stream)
-  sender.wait_in_line("a", 99, start)
-  expect listed(sender) == "a 20/99, b 0/5"
-  sender.wait_in_line("a", 100, start)
-  expect listed(sender) == "b 5/5, a 15/100"
-}
-
-test "only a stream that's in line can add to its cost" {
-  start = Clock.monotonic()
-  var sender = sender_with(20)
-  sender.wait("a", 30, start)
-  sender.wait_in_line("b", 101, start)
-  for stream in names { expect sender.add_to_cost(stream, 1) fails :not_in_line }
-  expect sender.add_to_cost("c", 0) fails :not_in_line
-  expect sender.add_to_cost("d", 1) fails :not_open
-  expect listed(sender) == ""
-  expect stalled(sender, start + 5s) == "a 30 shared 5s, b 101 both 5s"
-
-  sender.wait_in_line("c", 0, start)
-  expect sender.add_to_cost("c", 1) fails :not_in_line
-}
-
-test "an addition may reach the largest total, but not pass it" {
-  most = Int.max_value()
-  var sender = sender_with(0, [most, most, most])
-  for stream in ["a", "b"] { sender.wait_in_line(stream, 1, Clock.monotonic()) }
-  expect sender.add_to_cost("a", most) fails :no_credit(:stream)
-  for stream in ["a", "b"] { sender.add_to_cost(stream, most - 1) }
-  expect listed(sender) == "a 0/{most}, b 0/{most}" and sender.request() == Request { limit: most }
-}
-
-test "an addition never takes what's set aside for a stream behind" {
-  (shared, amount, expected) =
-    each((20, 5, "a 10/10, b 10/10"), (11, 1, "a 10/10, b 1/10"), (24, 5, "a 10/10, b 10/10"))
-
-  var sender = lined_up(shared, [10, 10], Clock.monotonic())
-  expect sender.add_to_cost("a", amount) fails :no_credit(:shared)
-  expect sender.add_to_cost("a", 91) fails :no_credit(:stream)
-  sender.add_to_cost("a", 0)
-  expect listed(sender) == expected and sender.next_in_line() == Turn { stream: "a", cost: 10 }
-  sender.send("b", min(shared - 10, 10))
-  sender.send("a", 10)
-}
-
-test "a stuck stream is reported however often it adds to its cost" {
-  start = Clock.monotonic()
-  var sender = lined_up(20, [30], start)
-  for second in 1..=60 {
-    waited = second * 1s
-    sender.add_to_cost("a", 1)
-    expected = if second < 5 { "" } else { "a {30 + second} shared {waited}" }
-    expect stalled(sender, start + waited) == expected
   }
 }

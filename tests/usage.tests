@@ -29,54 +29,6 @@ test "the example in README.md" {
   receiver.close(sender.close("logs"))
 }
 
-test "bytes that are added to a cost go in the same turn" {
-  now = Clock.monotonic()
-  var sender = Sender<Text>.new(5s), receiver = Receiver<Text>.new(0, 1s)
-  for stream in ["log", "upload"] { receiver.open(sender.open(stream), size: 100) }
-  for message in receiver.announcements(now) { sender.accept(message) }
-  receiver.resize_shared(50)
-
-  sender.wait_in_line("log", 10, now)
-  sender.wait_in_line("upload", 30, now)
-
-  // Another 15 bytes are logged. If they're refused, they go in the log's next turn.
-  var held_over = 0
-  sender.add_to_cost("log", 15) catch :no_credit(_) { held_over += 15 }
-
-  for message in receiver.announcements(now) { sender.accept(message) }
-  expect sender.next_in_line() == Turn { stream: "log", cost: 25 }
-  expect held_over == 0
-}
-
-// This receiver never pauses. A real log needs a limit on its turns, as in examples.tests.
-test "a log that adds each new 10 bytes gets its turns beside three busy uploads" {
-  start = Clock.monotonic()
-  var link = link_with(1000, ["a", "b", "c", "log"], size: 10_000)
-  _ = link.serve_once(start)
-
-  // That's more than an upload can send in the time.
-  for upload in ["a", "b", "c"] { link.add_jobs(upload, [300; 100], start) }
-  link.add_job("log", 10, start)
-
-  // Every 10 ms, 10 bytes are logged and 100 leave the buffer.
-  var unsent = 10
-  for tick in 1..=500 {
-    now = start + tick * 10ms
-    unsent += 10
-    link.add_bytes("log", 10, most_per_turn: Int.max_value(), now: now)
-    link.consume(100)
-    for turn in link.serve_once(now) {
-      if turn.stream == "log" {
-        expect turn.cost == unsent
-        unsent = 0
-      }
-    }
-
-    // A round of the line takes about 100 ms.
-    expect unsent <= 200
-  }
-}
-
 data Connection { host: Text, port: u16 }
 
 type Frame =
