@@ -19,4 +19,4 @@ exec awk '
     if (!examples) { print "found no examples"; status = 1 }
     exit status
   }
-' tests/link.tests tests/usage.tests README.md
+' tests/link.tests tests/examples.tests README.md

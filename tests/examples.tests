@@ -1,7 +1,150 @@
-// What happens to a user who copies README.md's Link, whose code is in link.tests.
-import credit { Amount, Place, Request, Stall }
+// What happens to a user who copies README.md's examples. The Link's code is in link.tests.
+import credit { Amount, Place, Receiver, Request, Sender, Stall }
 import random
 import ./link { Link, link_with }
+
+// 30 have been sent and consumed, which is too little to be announced unasked.
+fn link_after_one_job(
+  shared_size: Amount,
+  size: Amount,
+  start: MonotonicTime,
+  repeat_every: Duration = 1s,
+) -> Link {
+  var link = link_with(shared_size, ["a", "b", "c"], size, repeat_every)
+  link.add_job("a", 30, start)
+  link.serve(start)
+  link.consume(30)
+  link.serve(start)
+  link
+}
+
+// A slow model of serving, which carries messages and takes turns far more often than it needs to.
+fn Link.serve_many_times(edit self, now: MonotonicTime) {
+  for _ in 0..20 {
+    for message in @receiver.announcements(now) { @sender.accept(message) }
+    while @sender.next_in_line() is some(turn) {
+      @send_first_job(turn.stream)
+      @line_up(turn.stream, now)
+    }
+
+    if @sender.request() is some(request) { @receiver.accept(request) }
+  }
+}
+
+const queues: List<Text> = ["a", "b", "c"]
+const logs: List<Text> = ["log", "trace"]
+const all_streams: List<Text> = queues + logs
+
+// A user who copies the examples, and what they've added to and consumed from each stream.
+data User {
+  link: Link,
+  now: MonotonicTime,
+  most_per_turn: Amount,
+  loses_credit: Bool = true,
+  added: Map<Text, List<Amount>> = Map(),
+  consumed: Map<Text, List<Amount>> = Map(),
+}
+
+// Repeats are so close that every call is one, or so far apart that only the first is, or between.
+fn any_user(edit rng: random.Rng, loses_credit: Bool) -> User {
+  repeat_every = [-1s, 0s, 1us, 100ms, 1s, 1h][rng.below(6)]
+  link = link_with(rng.below(60), all_streams, rng.below(60), repeat_every)
+  User { link, now: Clock.monotonic(), most_per_turn: 1 + rng.below(20), loses_credit }
+}
+
+// A job has to stay whole, but a log may be split anywhere, so each of its bytes is a piece.
+fn pieces(stream: Text, cost: Amount) -> List<Amount> {
+  if logs.has(stream) { List<Amount>.filled(cost, 1) } else { [cost] }
+}
+
+// Sizes are often the least that README.md allows.
+fn allowed_size(most_per_turn: Amount, edit rng: random.Rng) -> Amount {
+  most_per_turn + if rng.below(2) == 0 { 0 } else { rng.below(60) }
+}
+
+fn User.consume_oldest(edit self) {
+  (stream, cost) = @link.buffer.pop_front() else return
+  @link.receiver.consume(stream, cost)
+  @consumed.get_or_insert(stream, []).extend(pieces(stream, cost))
+  expect cost <= @most_per_turn
+}
+
+fn User.step(edit self, edit rng: random.Rng, is_paused: Bool) {
+  stream = all_streams[rng.below(all_streams.size)]
+  match rng.below(12) {
+    0..=2 if logs.has(stream) => {
+      // A burst may be larger than any window.
+      amount = rng.below(if rng.below(8) == 0 { 100 } else { 6 })
+      @link.add_bytes(stream, amount, @most_per_turn, @now)
+      @added.get_or_insert(stream, []).extend(pieces(stream, amount))
+    }
+    0..=2 => {
+      cost = rng.below(@most_per_turn + 1)
+      @link.add_job(stream, cost, @now)
+      @added.get_or_insert(stream, []).push(cost)
+    }
+    3..=5 => if not is_paused { @consume_oldest() }
+    6 => @link.receiver.resize(stream, rng.below(60))
+    7 => @link.receiver.resize_shared(rng.below(60))
+    8 if @loses_credit => _ = @link.receiver.announcements(@now)
+    else => @link.serve(@now)
+  }
+
+  @now += rng.below(100) * 1ms
+  expect @link.jobs.all((_, queue) => queue.first() != 0)
+}
+
+// A busy link that's often resized keeps little credit unannounced, so a few passes would do for
+// it. Small batches, with the buffer mostly emptied in between, take more.
+fn User.add_batch(edit self, edit rng: random.Rng) {
+  @link.serve(@now)
+  for _ in 0..rng.below(10) { @consume_oldest() }
+  @link.serve(@now)
+  for _ in 0..rng.below(6) {
+    @link.add_job(queues[rng.below(queues.size)], rng.below(@most_per_turn + 1), @now)
+  }
+}
+
+// The windows get sizes that README.md allows, and from then on everything is consumed.
+fn User.catch_up(edit self, edit rng: random.Rng) {
+  @link.receiver.resize_shared(allowed_size(@most_per_turn, edit rng))
+  for stream in @link.jobs.keys() {
+    @link.receiver.resize(stream, allowed_size(@most_per_turn, edit rng))
+  }
+
+  loop {
+    while not @link.buffer.is_empty() { @consume_oldest() }
+    @now += 1s
+    @link.serve(@now)
+    if @link.buffer.is_empty() { return }
+  }
+}
+
+test "the example in README.md" {
+  now = Clock.monotonic()
+  var sender = Sender<Text>.new(stall_after: 5s)
+  var receiver = Receiver<Text>.new(shared_size: 100, repeat_every: 1s)
+
+  receiver.open(sender.open("logs"), size: 60)
+  for message in receiver.announcements(now) { sender.accept(message) }
+
+  sender.send("logs", 50)
+  receiver.receive("logs", 50)
+
+  // Only 10 are left. A refusal changes nothing, so say that the stream is waiting.
+  sender.send("logs", 20) catch :no_credit(_) { sender.wait("logs", 20, now) }
+  expect sender.stalls(now + 5s)[0].window == :stream
+
+  receiver.consume("logs", 50)
+  for message in receiver.announcements(now + 5s) { sender.accept(message) }
+  expect sender.available("logs") == 60
+
+  // Waiting sends nothing, so try again once credit has arrived.
+  sender.send("logs", 20)
+  receiver.receive("logs", 20)
+
+  receiver.close(sender.close("logs"))
+}
 
 test "the loop in README.md that serves the line" {
   now = Clock.monotonic()
@@ -20,21 +163,6 @@ test "the loop in README.md that serves the line" {
   link.consume(15)
   for message in link.receiver.announcements(now) { link.sender.accept(message) }
   expect link.sender.next_in_line()?.stream == "big"
-}
-
-// 30 have been sent and consumed, which is too little to be announced unasked.
-fn link_after_one_job(
-  shared_size: Amount,
-  size: Amount,
-  start: MonotonicTime,
-  repeat_every: Duration = 1s,
-) -> Link {
-  var link = link_with(shared_size, ["a", "b", "c"], size, repeat_every)
-  link.add_job("a", 30, start)
-  link.serve(start)
-  link.consume(30)
-  link.serve(start)
-  link
 }
 
 test "a job that needs an answer to its request goes in one serving" {
@@ -149,77 +277,6 @@ test "as many large jobs go with keepalives as without" {
   expect keepalives == expected_keepalives
 }
 
-// A user who copies the examples, and what they've added to and consumed from each stream.
-data User {
-  link: Link,
-  now: MonotonicTime,
-  most_per_turn: Amount,
-  loses_credit: Bool = true,
-  added: Map<Text, List<Amount>> = Map(),
-  consumed: Map<Text, List<Amount>> = Map(),
-}
-
-const queues: List<Text> = ["a", "b", "c"]
-const logs: List<Text> = ["log", "trace"]
-const all_streams: List<Text> = queues + logs
-
-// A job has to stay whole, but a log may be split anywhere, so each of its bytes is a piece.
-fn pieces(stream: Text, cost: Amount) -> List<Amount> {
-  if logs.has(stream) { List<Amount>.filled(cost, 1) } else { [cost] }
-}
-
-// Sizes are often the least that README.md allows.
-fn allowed_size(most_per_turn: Amount, edit rng: random.Rng) -> Amount {
-  most_per_turn + if rng.below(2) == 0 { 0 } else { rng.below(60) }
-}
-
-fn User.consume_oldest(edit self) {
-  (stream, cost) = @link.buffer.pop_front() else return
-  @link.receiver.consume(stream, cost)
-  @consumed.get_or_insert(stream, []).extend(pieces(stream, cost))
-  expect cost <= @most_per_turn
-}
-
-fn User.step(edit self, edit rng: random.Rng, is_paused: Bool) {
-  stream = all_streams[rng.below(all_streams.size)]
-  match rng.below(12) {
-    0..=2 if logs.has(stream) => {
-      // A burst may be larger than any window.
-      amount = rng.below(if rng.below(8) == 0 { 100 } else { 6 })
-      @link.add_bytes(stream, amount, @most_per_turn, @now)
-      @added.get_or_insert(stream, []).extend(pieces(stream, amount))
-    }
-    0..=2 => {
-      cost = rng.below(@most_per_turn + 1)
-      @link.add_job(stream, cost, @now)
-      @added.get_or_insert(stream, []).push(cost)
-    }
-    3..=5 => if not is_paused { @consume_oldest() }
-    6 => @link.receiver.resize(stream, rng.below(60))
-    7 => @link.receiver.resize_shared(rng.below(60))
-    8 if @loses_credit => _ = @link.receiver.announcements(@now)
-    else => @link.serve(@now)
-  }
-
-  @now += rng.below(100) * 1ms
-  expect @link.jobs.all((_, queue) => queue.first() != 0)
-}
-
-// The windows get sizes that README.md allows, and from then on everything is consumed.
-fn User.catch_up(edit self, edit rng: random.Rng) {
-  @link.receiver.resize_shared(allowed_size(@most_per_turn, edit rng))
-  for stream in @link.jobs.keys() {
-    @link.receiver.resize(stream, allowed_size(@most_per_turn, edit rng))
-  }
-
-  loop {
-    while not @link.buffer.is_empty() { @consume_oldest() }
-    @now += 1s
-    @link.serve(@now)
-    if @link.buffer.is_empty() { return }
-  }
-}
-
 test "all data goes, in order, once the receiver consumes again" (seed: u32) {
   var rng = random.new(seed)
   link = link_with(rng.below(60), all_streams, size: rng.below(60))
@@ -237,24 +294,6 @@ test "all data goes, in order, once the receiver consumes again" (seed: u32) {
   expect user.link.sender.line().is_empty() and user.link.sender.stalls(user.now + 600s).is_empty()
 }
 
-// Repeats are so close that every call is one, or so far apart that only the first is, or between.
-fn any_user(edit rng: random.Rng, loses_credit: Bool) -> User {
-  repeat_every = [-1s, 0s, 1us, 100ms, 1s, 1h][rng.below(6)]
-  link = link_with(rng.below(60), all_streams, rng.below(60), repeat_every)
-  User { link, now: Clock.monotonic(), most_per_turn: 1 + rng.below(20), loses_credit }
-}
-
-// A busy link that's often resized keeps little credit unannounced, so a few passes would do for
-// it. Small batches, with the buffer mostly emptied in between, take more.
-fn User.add_batch(edit self, edit rng: random.Rng) {
-  @link.serve(@now)
-  for _ in 0..rng.below(10) { @consume_oldest() }
-  @link.serve(@now)
-  for _ in 0..rng.below(6) {
-    @link.add_job(queues[rng.below(queues.size)], rng.below(@most_per_turn + 1), @now)
-  }
-}
-
 test "with nothing lost, serving never leaves a stream in line that there's room for" (seed: u32) {
   var rng = random.new(seed)
   var user = any_user(edit rng, loses_credit: false)
@@ -266,19 +305,6 @@ test "with nothing lost, serving never leaves a stream in line that there's room
     if link.sender.line().first() is some(front) {
       expect front.cost > link.receiver.shared.credit()
     }
-  }
-}
-
-// A slow model of serving, which carries messages and takes turns far more often than it needs to.
-fn Link.serve_many_times(edit self, now: MonotonicTime) {
-  for _ in 0..20 {
-    for message in @receiver.announcements(now) { @sender.accept(message) }
-    while @sender.next_in_line() is some(turn) {
-      @send_first_job(turn.stream)
-      @line_up(turn.stream, now)
-    }
-
-    if @sender.request() is some(request) { @receiver.accept(request) }
   }
 }
 
