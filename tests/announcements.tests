@@ -1,5 +1,5 @@
 // When credit is announced and repeated, and in what order.
-import credit { Credit, Opening, Receiver, Sender }
+import credit { Closing, Credit, Opening, Receiver, Sender }
 import ./helpers { announced, credit_for, receiver_with }
 
 type FewStreams = Int where 0 <= it <= 6
@@ -85,6 +85,25 @@ test "a repeat takes as long as the user asked, and other announcements don't pu
   expect announced(edit receiver, start + repeat_every - 1us) == "a=10"
   expect announced(edit receiver, MonotonicTime.distant_past()) == ""
   expect announced(edit receiver, start + repeat_every) == "a=10 shared=15 shared=15"
+}
+
+test "only open streams are announced, and a late repeat sets the time of the next" {
+  start = Clock.monotonic()
+  var receiver = receiver_with(100, [200])
+  _ = receiver.announcements(start)
+  receiver.open(Opening { stream: "b", serial: 1 }, 60)
+  receiver.close(Closing { stream: "b", serial: 1, total: 0 })
+  receiver.open(Opening { stream: "b", serial: 2 }, 30)
+  receiver.open(Opening { stream: "c", serial: 3 }, 40)
+  receiver.receive("c", 5)
+  receiver.close(Closing { stream: "c", serial: 3, total: 5 })
+  expect receiver.announcements(start + 100ms) == [credit_for("b", 2, 30)]
+
+  repeat = receiver.announcements(start + 3500ms)
+  expect repeat.size == 4 and repeat[0] == :shared(100) and repeat[1..].has(:shared(100))
+  expect repeat.has(credit_for("a", 0, 200)) and repeat.has(credit_for("b", 2, 30))
+  expect announced(edit receiver, start + 4499ms) == ""
+  expect announced(edit receiver, start + 4500ms) == "a=200 b=30 shared=100 shared=100"
 }
 
 test "the shared limit comes first, and only a repeat gives it twice" {

@@ -1,7 +1,9 @@
 // What the sender asks for, and when the receiver answers. How a request follows the line is tested
 // with the line, in turns.tests.
 import credit { Request }
-import ./helpers { announced, listed, pass_through, receiver_with_freed_room, sender_with }
+import ./helpers {
+  announced, listed, pass_through, receiver_with, receiver_with_freed_room, sender_with,
+}
 
 test "a request may reach the largest total, but not pass it" {
   most = Int.max_value()
@@ -46,4 +48,31 @@ test "an answered request is still ignored after a resize, so it can't displace 
   expect announced(edit receiver, start) == "shared=145"
   pass_through(edit receiver, 1)
   expect announced(edit receiver, start) == "shared=146"
+}
+
+test "a request outlasts a resize that doesn't reach it, and a shrink is announced once" {
+  start = Clock.monotonic()
+  var receiver = receiver_with(100, [200])
+  _ = receiver.announcements(start)
+  receiver.accept(Request { limit: 150 })
+  receiver.resize_shared(120)
+  expect announced(edit receiver, start + 100ms) == "shared=120"
+  pass_through(edit receiver, 29)
+  expect announced(edit receiver, start + 200ms) == ""
+  pass_through(edit receiver, 1)
+  expect announced(edit receiver, start + 300ms) == "shared=150"
+
+  receiver.resize_shared(50)
+  expect announced(edit receiver, start + 400ms) == "shared=150"
+  expect announced(edit receiver, start + 400ms) == ""
+}
+
+test "before any announcement, a request for 0 is ignored, but one for 1 displaces a higher one" {
+  (second, expected) = each((0, "shared=130"), (1, ""))
+  start = Clock.monotonic()
+  var receiver = receiver_with(100, [200])
+  for limit in [130, second] { receiver.accept(Request { limit }) }
+  _ = receiver.announcements(start)
+  pass_through(edit receiver, 30)
+  expect announced(edit receiver, start + 100ms) == expected
 }

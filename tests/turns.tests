@@ -1,6 +1,6 @@
 // Streams taking turns at the shared window.
 import credit { Request, Sender, Turn }
-import ./helpers { credit_for, listed, names, sender_with, stalled }
+import ./helpers { credit_for, lined_up, listed, names, sender_with, stalled }
 import ./link { link_with }
 
 fn available(sender: Sender<Text>) -> Text {
@@ -95,6 +95,49 @@ test "waiting for more, or a smaller send, goes to the back and keeps the clock"
   sender.send("b", 4)
   expect listed(sender) == "c 10/10, a 6/13, b 0/10" and sender.request() == Request { limit: 27 }
   expect stalled(sender, start + 5s) == "a 13 shared 5s, b 10 shared 5s"
+}
+
+test "a stream may send what's set aside for it before those ahead have sent" {
+  start = Clock.monotonic()
+  var sender = lined_up(25, [10, 10, 10], start)
+  sender.send("b", 10)
+  expect listed(sender) == "a 10/10, c 5/10" and sender.request() == Request { limit: 30 }
+  sender.send("c", 5)
+  expect listed(sender) == "a 10/10, c 0/10" and sender.request() == Request { limit: 35 }
+  expect stalled(sender, start + 5s) == "c 10 shared 5s"
+}
+
+test "a ready stream may send the free credit too, but none of another's" {
+  start = Clock.monotonic()
+  var sender = lined_up(50, [10, 10], start)
+  expect sender.send("a", 41) fails :no_credit(:shared)
+  sender.send("a", 40)
+  expect listed(sender) == "b 10/10" and sender.next_in_line() == Turn { stream: "b", cost: 10 }
+  expect sender.available("c") == 0 and stalled(sender, start + 5s) == ""
+}
+
+test "waiting for less, or for 0, passes credit to those behind" {
+  start = Clock.monotonic()
+  var sender = lined_up(20, [30, 5, 10], start)
+  sender.wait_in_line("a", 12, start + 1s)
+  expect listed(sender) == "a 12/12, b 5/5, c 3/10" and sender.request() == Request { limit: 27 }
+  sender.wait_in_line("a", 0, start + 2s)
+  expect listed(sender) == "b 5/5, c 10/10" and sender.request() is none
+  expect sender.available("a") == 5
+}
+
+test "a stream that's opened again has a new place and clock, and needs its own credit to line up" {
+  start = Clock.monotonic()
+  var sender = lined_up(20, [15, 10], start)
+  _ = sender.close("a")
+  expect sender.open("a").serial == 3
+  sender.wait_in_line("a", 15, start + 1s)
+  sender.accept(credit_for("a", serial: 0, limit: 100))
+  expect listed(sender) == "b 10/10" and stalled(sender, start + 6s) == "a 15 both 5s"
+
+  sender.accept(credit_for("a", serial: 3, limit: 15))
+  expect listed(sender) == "b 10/10, a 10/15"
+  expect stalled(sender, start + 5999ms) == "" and stalled(sender, start + 6s) == "a 15 shared 5s"
 }
 
 test "a wait that's too large holds up the others until it's changed or ended" {
