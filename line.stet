@@ -10,6 +10,8 @@
 // A stream stays ready for as long as it keeps its place and its cost isn't raised. So
 // `first_unready` passes each place just once, and at most once more for each raise. Costs are only
 // added up once they're covered, so their sum can't overflow.
+part line/entry_list, line/lemmas
+
 import ./amount { Amount, max_total }
 
 // A stream that's ready, and the cost that it's in line for.
@@ -18,53 +20,22 @@ pub data Turn<Id: Owned> { stream: Id, cost: Amount }
 // A stream in line, which is ready once all of its cost is set aside.
 pub data Place<Id: Owned> { stream: Id, cost: Amount, set_aside: Amount }
 
-// The line is doubly linked, so that a stream can leave from anywhere in it.
-internal data Entry<Id: Owned> {
-  cost: Amount,
-  is_ready: Bool,
-  ahead: Id?,
-  behind: Id?,
-  rank: ProofOnly<Rank>,
-}
-
-// For the proofs, places are numbered as they're taken, and the line is in order of those numbers.
-internal spec data Rank { value: Int }
-
 // Wherever a method takes `credit`, that's all of the sender's unspent shared credit.
 internal type Line<Id: Key + Copy + Owned> {
-  entries: Map<Id, Entry<Id>>,
-  front: Id?,
-  back: Id?,
+  list: EntryList<Id>,
   first_unready: Id?,
 
   // The ready streams' costs, added up.
   held: Amount,
-  next_rank: ProofOnly<Rank>,
 }
-  claim every _, entry in @entries { entry.cost > 0 and 0 <= entry.rank.value < @next_rank.value }
-  claim @next_rank.value >= 0
-  claim have_distinct_ranks(@entries)
-
-  // The links follow the ranks.
-  claim is_first_after(@entries, @front, -1)
-  claim is_last_before(@entries, @back, @next_rank.value)
-  claim every _, entry in @entries { is_first_after(@entries, entry.behind, entry.rank.value) }
-  claim every _, entry in @entries { is_last_before(@entries, entry.ahead, entry.rank.value) }
-
-  claim are_ready_until(@entries, @first_unready)
-  claim @held == held_by(@entries)
+  claim every _, entry in @list.entries { entry.cost > 0 }
+  claim are_ready_until(@list.entries, @first_unready)
+  claim @held == held_by(@list.entries)
 
 internal fn Line.new() -> Line<Id> {
   claim result.is_empty() and result.is_shared_out(0)
 
-  Line {
-    entries: Map(),
-    front: none,
-    back: none,
-    first_unready: none,
-    held: 0,
-    next_rank: proof_only(Rank { value: 0 }),
-  }
+  Line { list: EntryList(), first_unready: none, held: 0 }
 }
 
 // Has a stream be in line for `cost`, or out of it if that's none, and sets credit aside anew. The
@@ -85,7 +56,7 @@ internal fn Line.update(edit self, stream: Id, cost: Amount?, credit: Amount) {
   }
 
   // No stream that keeps its place has more to wait for than it had.
-  claim every id, _ in @entries {
+  claim every id, _ in @list.entries {
     if id != stream or @keeps_place(id, old self) {
       @cost_ahead_of(id) <= (old self).cost_ahead_of(id)
     }
@@ -96,17 +67,17 @@ internal fn Line.update(edit self, stream: Id, cost: Amount?, credit: Amount) {
 
   match cost {
     none => @leave(stream)
-    some(wanted) => if @entries.get(stream) is some(entry) and wanted <= entry.cost {
+    some(wanted) => if @list.entries.get(stream) is some(entry) and wanted <= entry.cost {
       @lower(stream, wanted)
     } else {
       @leave(stream)
-      prove every id, _ in @entries { @cost_ahead_of(id) <= (old self).cost_ahead_of(id) }
+      prove every id, _ in @list.entries { @cost_ahead_of(id) <= (old self).cost_ahead_of(id) }
       @join(stream, wanted)
       prove not @keeps_place(stream, old self)
     }
   }
 
-  prove every id, _ in @entries {
+  prove every id, _ in @list.entries {
     if id != stream or @keeps_place(id, old self) {
       @cost_ahead_of(id) <= (old self).cost_ahead_of(id)
     }
@@ -118,49 +89,51 @@ internal fn Line.update(edit self, stream: Id, cost: Amount?, credit: Amount) {
 fn Line.lower(edit self, stream: Id, cost: Amount) {
   proved require @cost_of(stream) is some(before) and 0 < cost <= before
   claim @cost_of(stream) == cost and @keeps_place(stream, old self)
-  claim @held <= old @held and @next_rank == old @next_rank and @same_others(stream, old self)
-  claim every id, _ in @entries { @cost_ahead_of(id) <= (old self).cost_ahead_of(id) }
-  claim @total_cost() == (old self).total_cost() - (old @entries)[stream].cost + cost
+  claim @held <= old @held
+    and @list.next_rank == old @list.next_rank
+    and @same_others(stream, old self)
+  claim every id, _ in @list.entries { @cost_ahead_of(id) <= (old self).cost_ahead_of(id) }
+  claim @total_cost() == (old self).total_cost() - (old @list.entries)[stream].cost + cost
 
-  edit entry = @entries[stream]
+  edit entry = @list.get(stream) else never
   if entry.is_ready { @held -= entry.cost - cost }
   entry.cost = cost
-  prove every _, was in old @entries {
-    cost_before(@entries, was.rank.value) <= cost_before(old @entries, was.rank.value)
+  prove every _, was in old @list.entries {
+    cost_before(@list.entries, was.rank.value) <= cost_before(old @list.entries, was.rank.value)
   }
 }
 
 // Whether a stream's cost can go up by `amount` and leave the others all that's set aside for them.
 // It can if the free credit covers that, or if those behind it have nothing to lose.
 internal fn Line.can_raise(self, stream: Id, amount: Amount, credit: Amount) -> Bool {
-  proved require @is_shared_out(credit) and @entries.has(stream)
+  proved require @is_shared_out(credit) and @list.entries.has(stream)
   claim result == not @would_take_from_others(stream, amount, credit)
   claim if result { @stays_in_order_if_raised(stream, amount, credit) }
 
-  next = @entries[stream].behind else return true
+  next = @list.entries[stream].behind else return true
   proof @when_others_lose(stream, next, amount, credit)
   amount <= @free(credit) or @set_aside(next, credit) == 0
 }
 
 // Adds to a stream's cost, and keeps its place. Ask `can_raise` first.
 internal fn Line.raise(edit self, stream: Id, amount: Amount, credit: Amount) {
-  proved require @is_shared_out(credit) and @entries.has(stream)
+  proved require @is_shared_out(credit) and @list.entries.has(stream)
   proved require @stays_in_order_if_raised(stream, amount, credit)
 
   // Calling `Int.max_value` here would stop the release of an importer that calls it too.
-  proved require @entries[stream].cost + amount <= max_total
+  proved require @list.entries[stream].cost + amount <= max_total
   claim @is_shared_out(credit) and @same_others(stream, old self)
-  claim @entries.get(stream) is some(entry)
-    and entry.cost == (old @entries)[stream].cost + amount
-    and entry.rank.value == (old @entries)[stream].rank.value
+  claim @list.entries.get(stream) is some(entry)
+    and entry.cost == (old @list.entries)[stream].cost + amount
+    and entry.rank.value == (old @list.entries)[stream].rank.value
   claim @total_cost() == (old self).total_cost() + amount
-  claim every id, _ in @entries {
+  claim every id, _ in @list.entries {
     @cost_ahead_of(id)
       == (old self).cost_ahead_of(id) + if (old self).is_ahead(stream, id) { amount } else { 0 }
   }
 
   is_covered = amount <= @free(credit)
-  edit entry = @entries[stream]
+  edit entry = @list.get(stream) else never
   if entry.is_ready and is_covered {
     @held += amount
   } else if entry.is_ready {
@@ -172,26 +145,24 @@ internal fn Line.raise(edit self, stream: Id, amount: Amount, credit: Amount) {
 
   entry.cost += amount
   spec rank = entry.rank.value
-  prove every _, was in old @entries {
-    cost_before(@entries, was.rank.value)
-      == cost_before(old @entries, was.rank.value) + if rank < was.rank.value { amount } else { 0 }
+  prove every _, was in old @list.entries {
+    cost_before(@list.entries, was.rank.value)
+      == cost_before(old @list.entries, was.rank.value)
+        + if rank < was.rank.value { amount } else { 0 }
   }
 }
 
 fn Line.join(edit self, stream: Id, cost: Amount) {
-  proved require cost > 0 and not @entries.has(stream)
-  claim @cost_of(stream) == cost and @entries[stream].rank.value == old @next_rank.value
+  proved require cost > 0 and not @list.entries.has(stream)
+  claim @cost_of(stream) == cost and @list.entries[stream].rank.value == old @list.next_rank.value
   claim @held == old @held and @same_others(stream, old self)
-  claim every id, _ in old @entries { @cost_ahead_of(id) == (old self).cost_ahead_of(id) }
+  claim every id, _ in old @list.entries { @cost_ahead_of(id) == (old self).cost_ahead_of(id) }
   claim @total_cost() == (old self).total_cost() + cost
 
-  @entries[stream] = Entry { cost, is_ready: false, ahead: @back, behind: none, rank: @next_rank }
-  @next_rank = proof_only(Rank { value: @next_rank.value + 1 })
-  if @back is some(last) { @entries[last].behind = stream } else { @front = stream }
-  @back = stream
+  @list.push_back(stream, cost)
   if @first_unready is none { @first_unready = stream }
-  prove every _, was in old @entries {
-    cost_before(@entries, was.rank.value) == cost_before(old @entries, was.rank.value)
+  prove every _, was in old @list.entries {
+    cost_before(@list.entries, was.rank.value) == cost_before(old @list.entries, was.rank.value)
   }
 }
 
@@ -199,58 +170,35 @@ fn Line.join(edit self, stream: Id, cost: Amount) {
 internal fn Line.leave(edit self, stream: Id) {
   spec cost = (old self).cost_of(stream) else 0
 
-  claim not @entries.has(stream) and @same_others(stream, old self)
-  claim @held == old @held - ((old @entries).get(stream)?.held() else 0)
-  claim @next_rank == old @next_rank
+  claim not @list.entries.has(stream) and @same_others(stream, old self)
+  claim @held == old @held - ((old @list.entries).get(stream)?.held() else 0)
+  claim @list.next_rank == old @list.next_rank
   claim @total_cost() == (old self).total_cost() - cost
-  claim every id, _ in @entries {
+  claim every id, _ in @list.entries {
     @cost_ahead_of(id)
       == (old self).cost_ahead_of(id) - if (old self).is_ahead(stream, id) { cost } else { 0 }
   }
 
-  if not @entries.has(stream) { return }
-  entry = unlink(edit @entries, stream)
-  proof links_close_up(old @entries, @entries, stream)
-  if entry.ahead is none { @front = entry.behind }
-  if entry.behind is none { @back = entry.ahead }
+  if not @list.entries.has(stream) { return }
+  entry = @list.remove(stream)
   if @first_unready == stream { @first_unready = entry.behind }
   if entry.is_ready { @held -= entry.cost }
-}
-
-// Removes a stream's entry, and links its neighbors to each other.
-fn unlink<Id: Key + Copy + Owned>(edit entries: Map<Id, Entry<Id>>, stream: Id) -> Entry<Id> {
-  proved require entries.get(stream) is some(entry)
-    and (if entry.ahead is some(ahead) { ahead != stream and entries.has(ahead) })
-    and (if entry.behind is some(behind) { behind != stream and entries.has(behind) })
-  claim result == (old entries)[stream] and is_unlinked(old entries, entries, stream)
-  claim held_by(entries) == held_by(old entries) - result.held()
-  claim total_cost(entries) == total_cost(old entries) - result.cost
-  claim every _, was in old entries {
-    rank = was.rank.value
-    cost_before(entries, rank) == cost_before(old entries, rank) - result.cost_before(rank)
-  }
-
-  entry = entries[stream]
-  _ = entries.swap_remove(stream)
-  if entry.ahead is some(ahead) { entries[ahead].behind = entry.behind }
-  if entry.behind is some(behind) { entries[behind].ahead = entry.ahead }
-  entry
 }
 
 // Makes streams ready, from the front, for as long as the credit covers them.
 internal fn Line.share_out(edit self, credit: Amount) {
   proved require @held <= credit
-  claim @is_shared_out(credit) and @next_rank == old @next_rank
+  claim @is_shared_out(credit) and @list.next_rank == old @list.next_rank
   claim every id: Id {
     @keeps_place(id, old self) and @cost_of(id) == (old self).cost_of(id)
   }
 
-  claim every id, _ in @entries { @cost_ahead_of(id) == (old self).cost_ahead_of(id) }
+  claim every id, _ in @list.entries { @cost_ahead_of(id) == (old self).cost_ahead_of(id) }
   claim @total_cost() == (old self).total_cost()
 
   while @first_unready is some(stream) {
-    invariant every _, was in old @entries {
-      cost_before(@entries, was.rank.value) == cost_before(old @entries, was.rank.value)
+    invariant every _, was in old @list.entries {
+      cost_before(@list.entries, was.rank.value) == cost_before(old @list.entries, was.rank.value)
     }
 
     invariant @total_cost() == (old self).total_cost()
@@ -259,17 +207,10 @@ internal fn Line.share_out(edit self, credit: Amount) {
       @keeps_place(id, old self) and @cost_of(id) == (old self).cost_of(id)
     }
 
-    invariant is_first_after(@entries, @front, -1)
-    invariant is_last_before(@entries, @back, @next_rank.value)
-    invariant every _, entry in @entries {
-      is_first_after(@entries, entry.behind, entry.rank.value)
-    }
+    invariant are_ready_until(@list.entries, @first_unready)
+    invariant @held == held_by(@list.entries)
 
-    invariant every _, entry in @entries { is_last_before(@entries, entry.ahead, entry.rank.value) }
-    invariant are_ready_until(@entries, @first_unready)
-    invariant @held == held_by(@entries)
-
-    edit entry = @entries[stream]
+    edit entry = @list.get(stream) else never
     if entry.cost > credit - @held { return }
     entry.is_ready = true
     @held += entry.cost
@@ -281,7 +222,7 @@ internal fn Line.set_aside(self, stream: Id, credit: Amount) -> Amount {
   proved require @is_shared_out(credit)
   claim result == @share_of(stream, credit)
 
-  entry = @entries.get(stream) else return 0
+  entry = @list.entries.get(stream) else return 0
   if entry.is_ready { entry.cost } else if @first_unready == stream { credit - @held } else { 0 }
 }
 
@@ -306,7 +247,7 @@ internal fn Line.usable_by(self, stream: Id, credit: Amount) -> Amount {
   claim result >= left and if cost == 0 or @is_at_back(stream) { result == left }
 
   // Spending it takes nothing from another stream, since those behind get this one's cost instead.
-  claim every id, entry in @entries {
+  claim every id, entry in @list.entries {
     spare = max(credit - @cost_ahead_of(id) - entry.cost, 0)
     id == stream or result <= spare + if @is_ahead(stream, id) { cost } else { 0 }
   }
@@ -316,8 +257,8 @@ internal fn Line.usable_by(self, stream: Id, credit: Amount) -> Amount {
 
 // The front stream, if it's ready.
 internal fn Line.next_turn(self) -> Turn<Id>? {
-  stream = try @front
-  entry = @entries[stream]
+  stream = try @list.front
+  entry = @list.entries[stream]
   if entry.is_ready { Turn { stream, cost: entry.cost } } else { none }
 }
 
@@ -325,11 +266,11 @@ internal fn Line.next_turn(self) -> Turn<Id>? {
 internal fn Line.shortfall(self, credit: Amount) -> Amount? {
   proved require @is_shared_out(credit)
   claim (result is none) == (@total_cost() <= credit)
-  claim every id, entry in @entries {
+  claim every id, entry in @list.entries {
     if @is_first_unready(id, credit) { result == @cost_ahead_of(id) + entry.cost - credit }
   }
 
-  @entries[try @first_unready].cost - (credit - @held)
+  @list.entries[try @first_unready].cost - (credit - @held)
 }
 
 // The whole line, front first.
@@ -337,21 +278,21 @@ internal fn Line.places(self, credit: Amount) -> List<Place<Id>> {
   proved require @is_shared_out(credit)
 
   claim @is_listed_in_order(result, credit)
-  claim every id, _ in @entries {
+  claim every id, _ in @list.entries {
     any place in result { place.stream == id }
   }
 
-  var places = List<Place<Id>>(), next = @front
+  var places = List<Place<Id>>(), next = @list.front
   spec var last_rank = -1
   while next is some(stream) {
-    invariant is_first_after(@entries, next, last_rank)
+    invariant is_first_after(@list.entries, next, last_rank)
     invariant @is_listed_in_order(places, credit)
-    invariant every place in places { @entries[place.stream].rank.value <= last_rank }
-    invariant every id, entry in @entries {
+    invariant every place in places { @list.entries[place.stream].rank.value <= last_rank }
+    invariant every id, entry in @list.entries {
       entry.rank.value > last_rank or any place in places { place.stream == id }
     }
 
-    entry = @entries[stream]
+    entry = @list.entries[stream]
     places.push(Place { stream, cost: entry.cost, set_aside: @set_aside(stream, credit) })
     next = entry.behind
     spec last_rank = entry.rank.value
@@ -382,62 +323,24 @@ spec fn cost_before<Id: Key + Copy + Owned>(entries: Map<Id, Entry<Id>>, rank: I
   entries.values().sum(entry => entry.cost_before(rank))
 }
 
-spec fn have_distinct_ranks<Id: Key + Copy + Owned>(entries: Map<Id, Entry<Id>>) -> Bool {
-  every a, first in entries {
-    every b, second in entries { a == b or first.rank.value != second.rank.value }
-  }
-}
-
-// Whether the stream's entry has gone, and all else is the same but for the links that led to it.
-spec fn is_unlinked<Id: Key + Copy + Owned>(
-  before: Map<Id, Entry<Id>>,
-  after: Map<Id, Entry<Id>>,
-  stream: Id,
-) -> Bool {
-  left = before.get(stream) else return false
-  (every id, _ in before { id == stream or after.has(id) }) and every id, entry in after {
-    before.get(id) is some(was)
-      and id != stream
-      and entry.rank.value == was.rank.value
-      and entry.cost == was.cost
-      and entry.is_ready == was.is_ready
-      and entry.behind == (if left.ahead == id { left.behind } else { was.behind })
-      and entry.ahead == (if left.behind == id { left.ahead } else { was.ahead })
-  }
-}
-
-proof fn links_close_up<Id: Key + Copy + Owned>(
-  before: Map<Id, Entry<Id>>,
-  after: Map<Id, Entry<Id>>,
-  stream: Id,
-) {
-  require have_distinct_ranks(before) and is_unlinked(before, after, stream)
-  require every _, was in before { is_first_after(before, was.behind, was.rank.value) }
-  require every _, was in before { is_last_before(before, was.ahead, was.rank.value) }
-  claim every _, entry in after { is_first_after(after, entry.behind, entry.rank.value) }
-  claim every _, entry in after { is_last_before(after, entry.ahead, entry.rank.value) }
-
-  left = before[stream]
-  prove every id, was in before { (was.behind == stream) == (left.ahead == id) }
-  prove every id, was in before { (was.ahead == stream) == (left.behind == id) }
-}
-
 // The next stream in line and the free credit are enough to tell whether any stream would lose.
 proof fn Line.when_others_lose(self, stream: Id, next: Id, amount: Amount, credit: Amount) {
-  require @is_shared_out(credit) and @entries.has(stream) and @entries[stream].behind == next
+  require @is_shared_out(credit)
+    and @list.entries.has(stream)
+    and @list.entries[stream].behind == next
   claim @would_take_from_others(stream, amount, credit)
     == (amount > @free(credit) and @set_aside(next, credit) > 0)
 
-  prove every id, entry in @entries { @cost_ahead_of(id) + entry.cost <= @total_cost() }
-  prove every id, _ in @entries { @share_of(id, credit) == @set_aside(id, credit) }
+  prove every id, entry in @list.entries { @cost_ahead_of(id) + entry.cost <= @total_cost() }
+  prove every id, _ in @list.entries { @share_of(id, credit) == @set_aside(id, credit) }
   prove if @set_aside(next, credit) == 0 {
-    every id, _ in @entries { not @is_ahead(stream, id) or @share_of(id, credit) == 0 }
+    every id, _ in @list.entries { not @is_ahead(stream, id) or @share_of(id, credit) == 0 }
   }
 
   // The last stream that has anything set aside would be the first to lose some.
   spec last = match @first_unready {
-    some(id) => if @held < credit { id } else { @entries[id].ahead else id }
-    none => @back else next
+    some(id) => if @held < credit { id } else { @list.entries[id].ahead else id }
+    none => @list.back else next
   }
 
   prove if @set_aside(next, credit) > 0 { @is_ahead(stream, last) and @share_of(last, credit) > 0 }
@@ -447,14 +350,14 @@ proof fn Line.when_others_lose(self, stream: Id, next: Id, amount: Amount, credi
     @total_cost() == @held
   }
 
-  spec rank = @entries[last].rank.value
-  proof cost_up_to(@entries, last)
-  prove if @set_aside(next, credit) > 0 and @entries[last].is_ready {
-    every _, entry in @entries { entry.held() == entry.cost_before(rank + 1) }
+  spec rank = @list.entries[last].rank.value
+  proof cost_up_to(@list.entries, last)
+  prove if @set_aside(next, credit) > 0 and @list.entries[last].is_ready {
+    every _, entry in @list.entries { entry.held() == entry.cost_before(rank + 1) }
   }
 
-  prove if @set_aside(next, credit) > 0 and @entries[last].is_ready {
-    cost_before(@entries, rank + 1) == @held
+  prove if @set_aside(next, credit) > 0 and @list.entries[last].is_ready {
+    cost_before(@list.entries, rank + 1) == @held
   }
 
   prove if @set_aside(next, credit) > 0 {
@@ -466,37 +369,6 @@ proof fn cost_up_to<Id: Key + Copy + Owned>(entries: Map<Id, Entry<Id>>, stream:
   require have_distinct_ranks(entries) and entries.has(stream)
   claim cost_before(entries, entries[stream].rank.value + 1)
     == cost_before(entries, entries[stream].rank.value) + entries[stream].cost
-}
-
-// Whether a link leads to the nearest entry after a rank, or is none as there's no such entry.
-spec fn is_first_after<Id: Key + Copy + Owned>(
-  entries: Map<Id, Entry<Id>>,
-  link: Id?,
-  rank: Int,
-) -> Bool {
-  match link {
-    some(id) => entries.get(id) is some(nearest)
-      and nearest.rank.value > rank
-      and every _, other in entries {
-        other.rank.value <= rank or other.rank.value >= nearest.rank.value
-      }
-    none => every _, other in entries { other.rank.value <= rank }
-  }
-}
-
-spec fn is_last_before<Id: Key + Copy + Owned>(
-  entries: Map<Id, Entry<Id>>,
-  link: Id?,
-  rank: Int,
-) -> Bool {
-  match link {
-    some(id) => entries.get(id) is some(nearest)
-      and nearest.rank.value < rank
-      and every _, other in entries {
-        other.rank.value >= rank or other.rank.value <= nearest.rank.value
-      }
-    none => every _, other in entries { other.rank.value >= rank }
-  }
 }
 
 spec fn are_ready_until<Id: Key + Copy + Owned>(entries: Map<Id, Entry<Id>>, link: Id?) -> Bool {
@@ -511,20 +383,20 @@ spec fn are_ready_until<Id: Key + Copy + Owned>(entries: Map<Id, Entry<Id>>, lin
 internal spec fn Line.is_shared_out(self, credit: Int) -> Bool {
   @held <= credit
     and if @first_unready is some(id) {
-      @entries.get(id) is some(entry) and @held + entry.cost > credit
+      @list.entries.get(id) is some(entry) and @held + entry.cost > credit
     }
 }
 
-internal spec fn Line.is_empty(self) -> Bool { @entries.is_empty() }
+internal spec fn Line.is_empty(self) -> Bool { @list.entries.is_empty() }
 
-internal spec fn Line.cost_of(self, stream: Id) -> Amount? { @entries.get(stream)?.cost }
+internal spec fn Line.cost_of(self, stream: Id) -> Amount? { @list.entries.get(stream)?.cost }
 
-internal spec fn Line.total_cost(self) -> Int { total_cost(@entries) }
+internal spec fn Line.total_cost(self) -> Int { total_cost(@list.entries) }
 
 internal spec fn Line.cost_ahead_of(self, stream: Id) -> Int {
   opaque
-  own = @entries.get(stream) else return 0
-  cost_before(@entries, own.rank.value)
+  own = @list.entries.get(stream) else return 0
+  cost_before(@list.entries, own.rank.value)
 }
 
 // The rule as README.md gives it: a stream gets its cost, or all that those ahead of it have left.
@@ -534,7 +406,7 @@ internal spec fn Line.share_of(self, stream: Id, credit: Int) -> Int {
 
 // Whether a stream behind this one would have less set aside if this one took `amount` more first.
 internal spec fn Line.would_take_from_others(self, stream: Id, amount: Int, credit: Int) -> Bool {
-  any id, _ in @entries {
+  any id, _ in @list.entries {
     @is_ahead(stream, id) and @share_of(id, credit - amount) < @share_of(id, credit)
   }
 }
@@ -545,7 +417,7 @@ internal spec fn Line.would_take_from_others(self, stream: Id, amount: Int, cred
 // one that calls `can_raise` or adds up the entries, so this just reads fields.
 spec fn Line.stays_in_order_if_raised(self, stream: Id, amount: Int, credit: Int) -> Bool {
   free = if @first_unready is none { credit - @held } else { 0 }
-  if @entries.get(stream) is some(entry) and entry.is_ready and amount > free {
+  if @list.entries.get(stream) is some(entry) and entry.is_ready and amount > free {
     @first_unready == entry.behind and @held + amount > credit
   }
 }
@@ -556,19 +428,19 @@ internal spec fn Line.is_first_unready(self, stream: Id, credit: Int) -> Bool {
 
 // Whether both streams are in line, with the first nearer to the front.
 internal spec fn Line.is_ahead(self, stream: Id, other: Id) -> Bool {
-  @entries.get(stream) is some(first)
-    and @entries.get(other) is some(second)
+  @list.entries.get(stream) is some(first)
+    and @list.entries.get(other) is some(second)
     and first.rank.value < second.rank.value
 }
 
 internal spec fn Line.is_at_front(self, stream: Id) -> Bool {
-  @entries.has(stream)
-    and every other, _ in @entries { other == stream or @is_ahead(stream, other) }
+  @list.entries.has(stream)
+    and every other, _ in @list.entries { other == stream or @is_ahead(stream, other) }
 }
 
 internal spec fn Line.is_at_back(self, stream: Id) -> Bool {
-  @entries.has(stream)
-    and every other, _ in @entries { other == stream or @is_ahead(other, stream) }
+  @list.entries.has(stream)
+    and every other, _ in @list.entries { other == stream or @is_ahead(other, stream) }
 }
 
 internal spec fn Line.is_listed_in_order(self, places: [Place<Id>], credit: Int) -> Bool {
@@ -579,11 +451,11 @@ internal spec fn Line.is_listed_in_order(self, places: [Place<Id>], credit: Int)
 
 // The stream is in line just if it was before, in the same place, and is still ready if it was.
 internal spec fn Line.keeps_place(self, stream: Id, before: Line<Id>) -> Bool {
-  match before.entries.get(stream) {
-    some(was) => @entries.get(stream) is some(entry)
+  match before.list.entries.get(stream) {
+    some(was) => @list.entries.get(stream) is some(entry)
       and entry.rank.value == was.rank.value
       and (entry.is_ready or not was.is_ready)
-    none => not @entries.has(stream)
+    none => not @list.entries.has(stream)
   }
 }
 

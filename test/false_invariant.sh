@@ -10,7 +10,7 @@ trap 'rm -rf "$copy"' EXIT
 # Takes a file, a function in it, and the list that its loop builds.
 expect_refusal() {
   file=$1 function=$2 list=$3
-  cp -R ./*.stet proofs "$copy"
+  cp -R ./*.stet line proofs "$copy"
 
   # It holds until the third item, so checking only the loop's start would miss it.
   planted="    invariant $list.size < 3"

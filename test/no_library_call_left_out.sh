@@ -6,7 +6,9 @@ set -eu
 program=test/release/other_work.stet
 
 # Users can't import proved.stet.
-source=$(for file in ./*.stet; do [ "$file" = ./proved.stet ] || sed 's,//.*,,' "$file"; done)
+source=$(for file in ./*.stet line/*.stet; do
+  [ "$file" = ./proved.stet ] || sed 's,//.*,,' "$file"
+done)
 
 # Cases of variants look like calls, and the last three can't be run.
 own=$(printf '%s\n' "$source" | sed -nE 's/.*fn ([A-Za-z]+\.)?([a-z_0-9]+).*/\2/p'
