@@ -42,11 +42,7 @@ internal fn Line.new() -> Line<Id> {
 // stream keeps any place that it had unless its cost has gone up.
 internal fn Line.update(edit self, stream: Id, cost: Amount?, credit: Amount) {
   proved require cost != 0 and @held <= credit
-  claim @is_shared_out(credit) and @cost_of(stream) == cost
-  claim every id: Id {
-    id == stream or @keeps_place(id, old self) and @cost_of(id) == (old self).cost_of(id)
-  }
-
+  claim @is_shared_out(credit) and @cost_of(stream) == cost and @same_others(stream, old self)
   claim if cost is some(wanted) {
     if (old self).cost_of(stream) is some(before) and wanted <= before {
       @keeps_place(stream, old self)
@@ -55,13 +51,7 @@ internal fn Line.update(edit self, stream: Id, cost: Amount?, credit: Amount) {
     }
   }
 
-  // No stream that keeps its place has more to wait for than it had.
-  claim every id, _ in @list.entries {
-    if id != stream or @keeps_place(id, old self) {
-      @cost_ahead_of(id) <= (old self).cost_ahead_of(id)
-    }
-  }
-
+  claim @sets_none_back(stream, old self)
   claim @total_cost()
     == (old self).total_cost() - ((old self).cost_of(stream) else 0) + (cost else 0)
 
@@ -77,12 +67,7 @@ internal fn Line.update(edit self, stream: Id, cost: Amount?, credit: Amount) {
     }
   }
 
-  prove every id, _ in @list.entries {
-    if id != stream or @keeps_place(id, old self) {
-      @cost_ahead_of(id) <= (old self).cost_ahead_of(id)
-    }
-  }
-
+  prove @sets_none_back(stream, old self)
   @share_out(credit)
 }
 

@@ -109,8 +109,16 @@ internal spec fn Line.keeps_place(self, stream: Id, before: Line<Id>) -> Bool {
   }
 }
 
+// Every other stream has the place and the cost that it had, or is still out of line.
 spec fn Line.same_others(self, stream: Id, before: Line<Id>) -> Bool {
   every id: Id {
     id == stream or (@keeps_place(id, before) and @cost_of(id) == before.cost_of(id))
+  }
+}
+
+// No stream has more ahead of it than it had, except this one if it has lost its place.
+spec fn Line.sets_none_back(self, stream: Id, before: Line<Id>) -> Bool {
+  every id, _ in @list.entries {
+    if id != stream or @keeps_place(id, before) { @cost_ahead_of(id) <= before.cost_ahead_of(id) }
   }
 }
