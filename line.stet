@@ -100,12 +100,11 @@ internal fn Line.can_raise(self, stream: Id, amount: Amount, credit: Amount) -> 
   amount <= @free(credit) or @set_aside(next, credit) == 0
 }
 
-// Adds to a stream's cost, and keeps its place. Ask `can_raise` first.
+// Adds to a stream's cost, and keeps its place. Ask `can_raise` first. The conditions can't call
+// that: see "What a `proved require` may call" in AGENTS.md.
 internal fn Line.raise(edit self, stream: Id, amount: Amount, credit: Amount) {
   proved require @is_shared_out(credit) and @list.entries.has(stream)
   proved require @stays_in_order_if_raised(stream, amount, credit)
-
-  // Calling `Int.max_value` here would stop the release of an importer that calls it too.
   proved require @list.entries[stream].cost + amount <= max_total
   claim @is_shared_out(credit) and @same_others(stream, old self)
   claim @list.entries.get(stream) is some(entry)

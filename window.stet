@@ -49,7 +49,7 @@ pub fn Window.limit(self) -> Amount {
 }
 
 internal fn Window.receive(edit self, cost: Amount) {
-  // Calling `credit` here would stop the release of an importer that says `must not panic`.
+  // This spells out `credit`: see "What a `proved require` may call" in AGENTS.md.
   proved require cost <= @room - @buffered and cost <= max_total - @received
   claim @limit() == (old self).limit()
 

@@ -62,9 +62,6 @@ internal spec fn Line.would_take_from_others(self, stream: Id, amount: Int, cred
 }
 
 // The ready streams still come first after a raise, since only the last of them can become unready.
-//
-// This is for a `proved require`, which an importer's release has to show will return. It can't for
-// one that calls `can_raise` or adds up the entries, so this just reads fields.
 spec fn Line.stays_in_order_if_raised(self, stream: Id, amount: Int, credit: Int) -> Bool {
   free = if @first_unready is none { credit - @held } else { 0 }
   if @list.entries.get(stream) is some(entry) and entry.is_ready and amount > free {
