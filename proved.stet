@@ -195,7 +195,7 @@ pub fn Link.ask_for_credit(edit self, now: MonotonicTime) {
     if (old @sender).queue.is_at_front(id)
         and (old @sender).queue.cost_of(id) is some(cost)
         and old @sender.shared.sent + cost <= (old @receiver).shared.limit()
-        and old @sender.shared.limit >= old @receiver.last_shared_limit {
+        and old @sender.shared.limit >= old @receiver.shared.announced {
       @sender.next_in_line() is some(turn) and turn.stream == id
     }
   }
@@ -213,7 +213,7 @@ pub fn Link.ask_for_credit(edit self, now: MonotonicTime) {
   if @sender.request() is some(request) { @receiver.accept(request) }
   if @receiver.announcements(now).first() is some(credit) { @sender.accept(credit) }
   prove if needed is some(limit)
-      and old @receiver.last_shared_limit < limit <= (old @receiver).shared.limit() {
+      and old @receiver.shared.announced < limit <= (old @receiver).shared.limit() {
     @sender.shared.limit >= limit
   }
 

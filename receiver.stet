@@ -43,9 +43,6 @@ pub type Receiver<Id: Key + Copy + Owned> {
   due: Set<Id>,
   repeat_every: Duration,
 
-  // The shared limit that was last announced. The window's own record of it is cleared by a resize.
-  internal readonly last_shared_limit: Amount,
-
   // The lowest request that no announcement has reached.
   internal readonly requested: Amount?,
 
@@ -58,22 +55,19 @@ pub type Receiver<Id: Key + Copy + Owned> {
   claim every pub method { @repeat_every == old @repeat_every }
   claim every pub method except [announcements] { @next_repeat == old @next_repeat }
 
-  // What the sender was last told is remembered until the window is resized or announced again.
+  // What the sender was last told is remembered, and so is a new size until it's announced.
+  claim every pub method except [announcements] { @shared.announced == old @shared.announced }
   claim every pub method except [resize_shared, announcements] {
-    @shared.announced == old @shared.announced
+    @shared.has_new_size == old @shared.has_new_size
+  }
+
+  claim every pub method except [open, resize, announcements] {
+    every id, after in @streams { after.window.same_announcement((old @streams)[id].window) }
   }
 
   // A request is remembered only while it's unanswered, and no other call makes it be forgotten.
-  claim @shared.announced is none or @shared.announced == @last_shared_limit
-  claim if @requested is some(limit) { limit > @last_shared_limit }
-  claim every pub method except [announcements] { @last_shared_limit == old @last_shared_limit }
+  claim if @requested is some(limit) { limit > @shared.announced }
   claim every pub method except [accept, announcements] { @requested == old @requested }
-
-  claim every pub method except [open, resize, announcements] {
-    every id, after in @streams {
-      after.window.announced == (old @streams)[id].window.announced
-    }
-  }
 
   // Room only grows to a size that the user asked for.
   claim every pub method {
@@ -109,7 +103,7 @@ pub type Receiver<Id: Key + Copy + Owned> {
 // more. A lost announcement holds the sender up for about `repeat_every`.
 pub fn Receiver.new(shared_size: Amount, repeat_every: Duration) -> Receiver<Id> {
   claim result.shared.size == shared_size and result.shared.room == shared_size
-  claim result.streams.is_empty() and result.last_shared_limit == 0 and result.requested is none
+  claim result.streams.is_empty() and result.shared.announced == 0 and result.requested is none
   claim result.repeat_every == repeat_every and result.next_repeat == MonotonicTime.distant_past()
 
   Receiver {
@@ -117,7 +111,6 @@ pub fn Receiver.new(shared_size: Amount, repeat_every: Duration) -> Receiver<Id>
     streams: Map(),
     due: Set(),
     repeat_every,
-    last_shared_limit: 0,
     requested: none,
     next_repeat: MonotonicTime.distant_past(),
   }
@@ -142,7 +135,7 @@ pub fn Receiver.open(edit self, opening: Opening<Id>, size: Amount) fails Receiv
       and @window(opening.stream) is some(after)
       and after.size == size
       and after.room == max(size, after.buffered)
-      and after.announced is none
+      and after.has_new_size
   }
 
   if @is_open(opening.stream) { fail :already_open }
@@ -258,7 +251,7 @@ pub fn Receiver.resize(edit self, stream: Id, size: Amount) fails ReceiverError 
     @window(stream) is some(after)
       and after.size == size
       and after.room == max(size, before.room)
-      and after.announced is none
+      and after.has_new_size
   }
 
   edit state = @streams.get(stream) else fail :not_open
@@ -269,7 +262,7 @@ pub fn Receiver.resize(edit self, stream: Id, size: Amount) fails ReceiverError 
 
 pub fn Receiver.resize_shared(edit self, size: Amount) {
   claim @shared.size == size and @shared.room == max(size, old @shared.room)
-  claim @shared.announced is none
+  claim @shared.has_new_size
   claim identical(@streams, old @streams)
 
   @shared.resize(size)
@@ -279,7 +272,7 @@ pub fn Receiver.resize_shared(edit self, size: Amount) {
 // reached that. One that's already been answered is ignored, and only the lowest is remembered.
 // The answer may be due at once, so call `announcements` afterward.
 pub fn Receiver.accept(edit self, request: Request) {
-  spec is_answered = request.limit <= old @last_shared_limit
+  spec is_answered = request.limit <= old @shared.announced
   spec has_lower = old @requested is some(limit) and limit < request.limit
 
   claim if is_answered or has_lower {
@@ -291,7 +284,7 @@ pub fn Receiver.accept(edit self, request: Request) {
   // It changes no size, room or limit.
   claim identical(self, Receiver { ..old self, requested: @requested })
 
-  if request.limit > @last_shared_limit {
+  if request.limit > @shared.announced {
     @requested = min(request.limit, @requested else request.limit)
   }
 }
@@ -321,13 +314,10 @@ pub fn Receiver.announcements(edit self, now: MonotonicTime) -> List<Credit<Id>>
   }
 
   // A limit counts as announced exactly when it's returned.
-  claim @shared.announced == (old @shared).announced_after(result.has(:shared(@shared.limit())))
+  claim @shared.records_announcement(old @shared, result.has(:shared(@shared.limit())))
   claim every id, before in old @streams {
-    @streams[id].window.announced == before.window.announced_after(result.has(before.credit(id)))
+    @streams[id].window.records_announcement(before.window, result.has(before.credit(id)))
   }
-
-  claim @last_shared_limit
-    == if result.has(:shared(@shared.limit())) { @shared.limit() } else { old @last_shared_limit }
 
   // A request is forgotten exactly when an announcement reaches it.
   claim @requested == if is_request_reached { none } else { old @requested }
@@ -343,10 +333,7 @@ pub fn Receiver.announcements(edit self, now: MonotonicTime) -> List<Credit<Id>>
   var credits = List<Credit<Id>>()
   answers_request = @requested is some(limit) and limit <= @shared.limit()
   if answers_request { @requested = none }
-  if repeats or answers_request or @shared.is_due() {
-    @last_shared_limit = @shared.announce()
-    credits.push(:shared(@last_shared_limit))
-  }
+  if repeats or answers_request or @shared.is_due() { credits.push(:shared(@shared.announce())) }
 
   due = replace(edit @due, Set())
   streams = if repeats { @streams.keys() } else { due.into_list() }
@@ -364,8 +351,10 @@ pub fn Receiver.announcements(edit self, now: MonotonicTime) -> List<Credit<Id>>
     }
 
     invariant every id, before in old @streams {
-      @streams[id].window.announced
-        == before.window.announced_after(before.is_open and streams[..at].has(id))
+      @streams[id].window.records_announcement(
+        before.window,
+        before.is_open and streams[..at].has(id),
+      )
     }
 
     if edit @streams.get(stream) is some(state) and state.is_open {

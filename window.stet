@@ -20,14 +20,24 @@ pub type Window {
   // The running total of what has arrived.
   pub readonly received: Amount,
 
-  // The limit that the sender was last told, or none if the window is new or was resized since.
-  internal readonly announced: Amount?,
+  // The limit that was last announced, or 0 before the first announcement.
+  internal readonly announced: Amount,
+
+  // The window is new, or was resized since that announcement.
+  internal readonly has_new_size: Bool,
 }
   claim @buffered <= @room and @size <= @room
 
 // A stream's window starts with data in it if the last stream with that identifier left some.
 internal fn Window.new(size: Amount, buffered: Amount = 0) -> Window {
-  Window { size, room: max(size, buffered), buffered, received: 0, announced: none }
+  Window {
+    size,
+    room: max(size, buffered),
+    buffered,
+    received: 0,
+    announced: 0,
+    has_new_size: true,
+  }
 }
 
 // How much more may arrive. No credit is granted that would take the total past max_total.
@@ -71,7 +81,7 @@ internal fn Window.resize(edit self, size: Amount) {
 
   @size = size
   @room = max(@room, size)
-  @announced = none
+  @has_new_size = true
 }
 
 // The sender has given up its credit, so only the buffered data still needs room.
@@ -89,9 +99,9 @@ internal fn Window.is_due(self) -> Bool {
   // A sender that has spent all that it was told of is never left waiting while there's room.
   claim if @announced == @received and @credit() > 0 { result }
 
-  announced = @announced else return true
-  unannounced = @limit() - announced
-  unannounced > 0 and unannounced >= announced - @received
+  if @has_new_size { return true }
+  unannounced = @limit() - @announced
+  unannounced > 0 and unannounced >= @announced - @received
 }
 
 // Returns the limit, which the caller has to pass on.
@@ -99,18 +109,28 @@ internal fn Window.announce(edit self) -> Amount {
   claim not @is_due()
 
   @announced = @limit()
+  @has_new_size = false
   @limit()
 }
 
 // The rule as README.md gives it. What the sender has left includes any data that hasn't arrived.
 internal spec fn Window.is_worth_announcing(self) -> Bool {
-  announced = @announced else return true
-  left = announced - @received
-  @credit() > left and @credit() >= 2 * left
+  left = @announced - @received
+  @has_new_size or (@credit() > left and @credit() >= 2 * left)
 }
 
-internal spec fn Window.announced_after(self, is_announced: Bool) -> Amount? {
-  if is_announced { @limit() } else { @announced }
+// Whether this is the record of announcements that `before` should have once it has, or hasn't,
+// been announced.
+internal spec fn Window.records_announcement(self, before: Window, is_announced: Bool) -> Bool {
+  if is_announced {
+    @announced == before.limit() and not @has_new_size
+  } else {
+    @same_announcement(before)
+  }
+}
+
+internal spec fn Window.same_announcement(self, other: Window) -> Bool {
+  @announced == other.announced and @has_new_size == other.has_new_size
 }
 
 // Whether two windows differ in nothing but what was announced.
