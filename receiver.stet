@@ -35,6 +35,8 @@ fn Stream.is_due(self) -> Bool { @is_open and @window.is_due() }
 
 fn Stream.is_finished(self) -> Bool { not @is_open and @window.buffered == 0 }
 
+type WhichStreams = all | due
+
 pub type Receiver<Id: Key + Copy + Owned> {
   pub readonly shared: Window,
   internal readonly streams: Map<Id, Stream>,
@@ -327,27 +329,46 @@ pub fn Receiver.announcements(edit self, now: MonotonicTime) -> List<Credit<Id>>
   // Announcing changes nobody's credit.
   claim @shared.same_counts(old @shared) and same_counts(@streams, old @streams)
 
-  repeats = now >= @next_repeat
-  if repeats { @next_repeat = now + @repeat_every }
-
   var credits = List<Credit<Id>>()
-  answers_request = @requested is some(limit) and limit <= @shared.limit()
-  if answers_request { @requested = none }
-  if repeats or answers_request or @shared.is_due() { credits.push(:shared(@shared.announce())) }
+  if @is_repeat(now) {
+    @next_repeat = now + @repeat_every
+    credits.push(@announce_shared())
+    @announce_streams(:all, edit credits)
+    order_repeat(edit credits, @shared.limit(), now)
+  } else {
+    if @is_request_reached() or @shared.is_due() { credits.push(@announce_shared()) }
+    @announce_streams(:due, edit credits)
+  }
 
+  credits
+}
+
+fn Receiver.is_repeat(self, now: MonotonicTime) -> Bool { now >= @next_repeat }
+
+fn Receiver.is_request_reached(self) -> Bool {
+  @requested is some(limit) and limit <= @shared.limit()
+}
+
+// Announcing the shared limit answers a request that it has reached.
+fn Receiver.announce_shared(edit self) -> Credit<Id> {
+  if @is_request_reached() { @requested = none }
+  :shared(@shared.announce())
+}
+
+// Adds the limits of all the open streams, or of just those that are due, and leaves none due.
+fn Receiver.announce_streams(edit self, which: WhichStreams, edit credits: List<Credit<Id>>) {
   due = replace(edit @due, Set())
-  streams = if repeats { @streams.keys() } else { due.into_list() }
-  spec has_shared = not credits.is_empty()
+  streams = if which is :all { @streams.keys() } else { due.into_list() }
+  spec start = credits.size
   for at, stream in streams {
     invariant same_counts(@streams, old @streams)
     invariant @shared.buffered == @streams.values().sum(state => state.window.buffered)
     invariant every id, state in @streams { not state.is_due() or streams[at..].has(id) }
-    invariant every credit in credits { @is_current(credit) }
-    invariant credits.all_distinct(credit => credit)
-    invariant credits.has(:shared(@shared.limit())) == has_shared
-    invariant if has_shared { credits.first() == :shared(@shared.limit()) }
+    invariant credits.size >= start and credits[..start] == old credits
+    invariant every credit in credits[start..] { credit is :stream(_) and @is_current(credit) }
+    invariant credits[start..].all_distinct(credit => credit)
     invariant every id, before in old @streams {
-      credits.has(before.credit(id)) == (before.is_open and streams[..at].has(id))
+      credits[start..].has(before.credit(id)) == (before.is_open and streams[..at].has(id))
     }
 
     invariant every id, before in old @streams {
@@ -362,22 +383,20 @@ pub fn Receiver.announcements(edit self, now: MonotonicTime) -> List<Credit<Id>>
       credits.push(:stream(StreamCredit { stream, serial: state.serial, limit }))
     }
   }
-
-  // Every stream depends on the shared limit, so it leads. Its shuffled copy is for a link that
-  // always drops the first message.
-  if repeats {
-    shuffle(edit credits, now)
-    credits.insert(0, :shared(@shared.limit()))
-  }
-
-  credits
 }
 
 // Loss often goes by position, as when a full queue drops the end of a burst. If repeats kept one
-// order, the same windows would lose their credit every time.
-fn shuffle<Id: Owned>(edit credits: List<Credit<Id>>, now: MonotonicTime) {
+// order, the same windows would lose their credit every time. But every stream depends on the
+// shared limit, so that leads as well. Its shuffled copy is for a link that always drops the first
+// message.
+fn order_repeat<Id: Owned>(
+  edit credits: List<Credit<Id>>,
+  shared_limit: Amount,
+  now: MonotonicTime,
+) {
   var rng = random.new((now - MonotonicTime.distant_past()).micros())
   rng.shuffle(edit credits)
+  credits.insert(0, :shared(shared_limit))
 }
 
 // The claims above are written in terms of these definitions.

@@ -1,20 +1,20 @@
 #!/bin/sh
-# The claims of Receiver.announcements and Line.places rest on their loops' invariants. This adds a
-# false one to each in a copy of the package, and expects the proof run to refuse it. The copy has no
-# demo or tests, so the refusal doesn't depend on what they happen to call.
+# The claims of Receiver.announcements and Line.places rest on loops' invariants. This adds a false
+# one to each loop in a copy of the package, and expects the proof run to refuse it. The copy has no
+# demo, and none of tests/, so the refusal doesn't depend on what they happen to call.
 set -eu
 
 copy=$(mktemp -d)
 trap 'rm -rf "$copy"' EXIT
 
-# Takes a file, a function in it, and the list that its loop builds.
+# Takes a file, a function in it, and how many items its loop has added.
 expect_refusal() {
-  file=$1 function=$2 list=$3
+  file=$1 function=$2 added=$3
   cp -R ./*.stet line proofs "$copy"
 
   # It holds until the third item, so checking only the loop's start would miss it.
-  planted="    invariant $list.size < 3"
-  awk -v planted="$planted" -v start=" fn $function(" '
+  planted="    invariant $added < 3"
+  awk -v planted="$planted" -v start="fn $function(" '
     index($0, start) { is_inside = 1 }
     is_inside && /^    invariant / { print planted; is_inside = 0 }
     { print }
@@ -35,5 +35,5 @@ expect_refusal() {
   fi
 }
 
-expect_refusal receiver.stet Receiver.announcements credits
-expect_refusal line.stet Line.places places
+expect_refusal receiver.stet Receiver.announce_streams 'credits.size - start'
+expect_refusal line.stet Line.places places.size
