@@ -1,9 +1,9 @@
 // This file is only here for its proofs, and the package's users can't import it.
 //
-// A Link joins the real Sender and Receiver by the worst network that's allowed. Its methods are
-// all the things that can happen, in any order. Each preserves the Link's claims, and those that
-// deliver to the receiver claim that it never turns away what the sender sent. Whatever it accepts
-// can be consumed.
+// A Network joins the real Sender and Receiver, and treats their messages as badly as is allowed.
+// Its methods are all the things that can happen, in any order. Each preserves the Network's
+// claims, and those that deliver to the receiver claim that it never turns away what the sender
+// sent. Whatever it accepts can be consumed.
 
 // A step that panicked would satisfy its claims for nothing.
 must not panic
@@ -23,7 +23,7 @@ data Path {
   opening: Opening<Int>? = none,
 }
 
-pub type Link {
+pub type Network {
   sender: Sender<Int>,
   receiver: Receiver<Int>,
   paths: Map<Int, Path>,
@@ -46,7 +46,7 @@ pub type Link {
   }
 
 // Whether the two sides' accounts of a stream differ by just what's on its way.
-spec fn Link.agrees_on(self, id: Int) -> Bool {
+spec fn Network.agrees_on(self, id: Int) -> Bool {
   path = @paths.get(id) else return not @sender.streams.has(id) and not @receiver.is_open(id)
 
   // The serial of the stream that the sender has open, if the receiver hasn't heard of it yet.
@@ -87,7 +87,7 @@ spec fn Link.agrees_on(self, id: Int) -> Bool {
 }
 
 // Whether the sender would either ignore this credit or stay within what's granted.
-spec fn Link.is_harmless(self, credit: Credit<Int>) -> Bool {
+spec fn Network.is_harmless(self, credit: Credit<Int>) -> Bool {
   match credit {
     :shared(limit) => limit <= @receiver.shared.limit()
     :stream(granted) => granted.serial < @sender.next_serial
@@ -101,7 +101,7 @@ spec fn Link.is_harmless(self, credit: Credit<Int>) -> Bool {
   }
 }
 
-spec fn Link.has_heard(self, credit: Credit<Int>) -> Bool {
+spec fn Network.has_heard(self, credit: Credit<Int>) -> Bool {
   match credit {
     :shared(limit) => @sender.shared.limit >= limit
     :stream(granted) => if @sender.streams.get(granted.stream) is some(sending) {
@@ -110,8 +110,8 @@ spec fn Link.has_heard(self, credit: Credit<Int>) -> Bool {
   }
 }
 
-pub fn Link.new(shared_size: Amount, repeat_every: Duration, stall_after: Duration) -> Link {
-  Link {
+pub fn Network.new(shared_size: Amount, repeat_every: Duration, stall_after: Duration) -> Network {
+  Network {
     sender: Sender.new(stall_after),
     receiver: Receiver.new(shared_size, repeat_every),
     paths: Map(),
@@ -120,17 +120,17 @@ pub fn Link.new(shared_size: Amount, repeat_every: Duration, stall_after: Durati
   }
 }
 
-pub fn Link.open(edit self, stream: Int) {
+pub fn Network.open(edit self, stream: Int) {
   opening = @sender.open(stream) catch _ { return }
   @paths.get_or_insert(stream, Path {}).opening = opening
 }
 
-pub fn Link.send(edit self, stream: Int, cost: Amount) {
+pub fn Network.send(edit self, stream: Int, cost: Amount) {
   @sender.send(stream, cost) catch _ { return }
   @paths[stream].cost += cost
 }
 
-pub fn Link.close(edit self, stream: Int) {
+pub fn Network.close(edit self, stream: Int) {
   closing = @sender.close(stream) catch _ { return }
   edit path = @paths[stream]
   match path.opening.take() {
@@ -139,20 +139,20 @@ pub fn Link.close(edit self, stream: Int) {
   }
 }
 
-pub fn Link.wait(edit self, stream: Int, cost: Amount, now: MonotonicTime) {
+pub fn Network.wait(edit self, stream: Int, cost: Amount, now: MonotonicTime) {
   @sender.wait(stream, cost, now) catch _ {}
 }
 
-pub fn Link.wait_in_line(edit self, stream: Int, cost: Amount, now: MonotonicTime) {
+pub fn Network.wait_in_line(edit self, stream: Int, cost: Amount, now: MonotonicTime) {
   @sender.wait_in_line(stream, cost, now) catch _ {}
 }
 
-pub fn Link.add_to_cost(edit self, stream: Int, amount: Amount) {
+pub fn Network.add_to_cost(edit self, stream: Int, amount: Amount) {
   @sender.add_to_cost(stream, amount) catch _ {}
 }
 
 // The stream that's next in line sends what it's in line for.
-pub fn Link.serve_next(edit self) {
+pub fn Network.serve_next(edit self) {
   claim succeeds
 
   turn = @sender.next_in_line() else return
@@ -160,12 +160,12 @@ pub fn Link.serve_next(edit self) {
   @paths[turn.stream].cost += turn.cost
 }
 
-pub fn Link.stop_waiting(edit self, stream: Int) {
+pub fn Network.stop_waiting(edit self, stream: Int) {
   @sender.stop_waiting(stream) catch _ {}
 }
 
 // Any part of what has arrived leaves the buffer, whether or not its stream is still open.
-pub fn Link.consume(edit self, stream: Int, amount: Amount) {
+pub fn Network.consume(edit self, stream: Int, amount: Amount) {
   claim succeeds
 
   edit buffer = @buffers.get(stream) else return
@@ -174,26 +174,26 @@ pub fn Link.consume(edit self, stream: Int, amount: Amount) {
   buffer -= amount
 }
 
-pub fn Link.resize(edit self, stream: Int, size: Amount) {
+pub fn Network.resize(edit self, stream: Int, size: Amount) {
   @receiver.resize(stream, size) catch _ {}
 }
 
-pub fn Link.resize_shared(edit self, size: Amount) { @receiver.resize_shared(size) }
+pub fn Network.resize_shared(edit self, size: Amount) { @receiver.resize_shared(size) }
 
-pub fn Link.announce(edit self, now: MonotonicTime) {
+pub fn Network.announce(edit self, now: MonotonicTime) {
   @credits.append(@receiver.announcements(now))
 }
 
 // Any request may arrive at any time, even one that the sender never made.
-pub fn Link.deliver_request(edit self, request: Request) { @receiver.accept(request) }
+pub fn Network.deliver_request(edit self, request: Request) { @receiver.accept(request) }
 
 // Once there's room for the front stream, a request that gets through, and its answer, give that
 // stream its turn without waiting for a repeat. That takes the sender to have heard the last
 // answer.
-pub fn Link.ask_for_credit(edit self, now: MonotonicTime) {
+pub fn Network.ask_for_credit(edit self, now: MonotonicTime) {
   claim every id: Int {
-    if (old @sender).queue.is_at_front(id)
-        and (old @sender).queue.cost_of(id) is some(cost)
+    if (old @sender).waiting_line.is_at_front(id)
+        and (old @sender).waiting_line.cost_of(id) is some(cost)
         and old @sender.shared.sent + cost <= (old @receiver).shared.limit()
         and old @sender.shared.limit >= old @receiver.shared.announced {
       @sender.next_in_line() is some(turn) and turn.stream == id
@@ -202,8 +202,8 @@ pub fn Link.ask_for_credit(edit self, now: MonotonicTime) {
 
   spec needed = @sender.request()?.limit
   prove every id: Int {
-    if @sender.queue.is_at_front(id) and @sender.queue.cost_of(id) is some(cost) {
-      @sender.queue.cost_ahead_of(id) == 0
+    if @sender.waiting_line.is_at_front(id) and @sender.waiting_line.cost_of(id) is some(cost) {
+      @sender.waiting_line.cost_ahead_of(id) == 0
         and if @sender.shared.limit < @sender.shared.sent + cost <= Int.max_value() {
           needed == @sender.shared.sent + cost
         }
@@ -218,18 +218,19 @@ pub fn Link.ask_for_credit(edit self, now: MonotonicTime) {
   }
 
   prove every id: Int {
-    if (old @sender).queue.is_at_front(id) {
-      @sender.queue.is_at_front(id) and @sender.queue.cost_of(id) == (old @sender).queue.cost_of(id)
+    if (old @sender).waiting_line.is_at_front(id) {
+      @sender.waiting_line.is_at_front(id)
+        and @sender.waiting_line.cost_of(id) == (old @sender).waiting_line.cost_of(id)
     }
   }
 }
 
-pub fn Link.deliver_credit(edit self, at: Int) {
+pub fn Network.deliver_credit(edit self, at: Int) {
   if @credits.get(at) is some(credit) { @sender.accept(credit) }
 }
 
 // One repeat that gets through makes up for all the credit that was lost before it.
-pub fn Link.catch_up(edit self, stream: Int) {
+pub fn Network.catch_up(edit self, stream: Int) {
   claim if @paths.get(stream) is some(path) and path == Path {} and @sender.streams.has(stream) {
     @sender.streams[stream].allowance.credit() == @receiver.streams[stream].window.credit()
   }
@@ -265,7 +266,7 @@ pub fn Link.catch_up(edit self, stream: Int) {
 
 // Every stream depends on the shared limit, so it gets through even if a repeat is cut off after
 // one message, however many streams there are.
-pub fn Link.deliver_first_credit(edit self, now: MonotonicTime) {
+pub fn Network.deliver_first_credit(edit self, now: MonotonicTime) {
   claim if now >= old @receiver.next_repeat { @sender.shared.limit == @receiver.shared.limit() }
 
   // With no request at all, a repeat to an idle pair gives the front stream its turn if it fits.
@@ -273,8 +274,8 @@ pub fn Link.deliver_first_credit(edit self, now: MonotonicTime) {
     if now >= old @receiver.next_repeat
         and @receiver.shared.buffered == 0
         and @paths.values().sum(path => path.cost) == 0
-        and (old @sender).queue.is_at_front(id)
-        and (old @sender).queue.cost_of(id) is some(cost)
+        and (old @sender).waiting_line.is_at_front(id)
+        and (old @sender).waiting_line.cost_of(id) is some(cost)
         and cost <= @receiver.shared.size
         and @sender.shared.sent + cost <= Int.max_value() {
       @sender.next_in_line() is some(turn) and turn.stream == id
@@ -285,7 +286,7 @@ pub fn Link.deliver_first_credit(edit self, now: MonotonicTime) {
 }
 
 // Any part of the data that's on its way arrives.
-pub fn Link.deliver_data(edit self, stream: Int, cost: Amount) {
+pub fn Network.deliver_data(edit self, stream: Int, cost: Amount) {
   claim succeeds
 
   edit path = @paths.get(stream) else return
@@ -297,7 +298,7 @@ pub fn Link.deliver_data(edit self, stream: Int, cost: Amount) {
 
 // Data that costs 0 needs no credit, so it may arrive at any time between an opening and its
 // closing.
-pub fn Link.deliver_empty_data(edit self, stream: Int) {
+pub fn Network.deliver_empty_data(edit self, stream: Int) {
   claim succeeds
 
   path = @paths.get(stream) else return
@@ -308,7 +309,7 @@ pub fn Link.deliver_empty_data(edit self, stream: Int) {
 }
 
 // The next opening or closing arrives. Any data that was ahead of a closing has been lost.
-pub fn Link.deliver_control(edit self, stream: Int, size: Amount) {
+pub fn Network.deliver_control(edit self, stream: Int, size: Amount) {
   claim succeeds
 
   edit path = @paths.get(stream) else return

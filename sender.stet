@@ -59,7 +59,7 @@ fn Stream.cost_in_line(self) -> Amount? {
 pub type Sender<Id: Key + Copy + Owned> {
   internal readonly shared: Allowance,
   internal readonly streams: Map<Id, Stream>,
-  internal readonly queue: Line<Id>,
+  internal readonly waiting_line: Line<Id>,
   internal readonly next_serial: Serial,
   stall_after: Duration,
 }
@@ -73,8 +73,10 @@ pub type Sender<Id: Key + Copy + Owned> {
   }
 
   // The line has just the streams that belong in it, and credit is always set aside for them.
-  claim every id: Id { @queue.cost_of(id) == @streams.get(id)?.cost_in_line() }
-  claim @queue.is_shared_out(@shared.credit())
+  claim every id: Id {
+    @waiting_line.cost_of(id) == @streams.get(id)?.cost_in_line()
+  }
+  claim @waiting_line.is_shared_out(@shared.credit())
 
   // Only a stream's own calls can cost it its place, or any of what's set aside for it.
   claim every pub method except [close, send, wait, wait_in_line, stop_waiting] {
@@ -104,7 +106,7 @@ pub fn Sender.new(stall_after: Duration) -> Sender<Id> {
   claim result.shared.limit == 0 and result.streams.is_empty()
   claim result.stall_after == stall_after and result.next_serial == 0
 
-  Sender { shared: Allowance {}, streams: Map(), queue: Line(), next_serial: 0, stall_after }
+  Sender { shared: Allowance {}, streams: Map(), waiting_line: Line(), next_serial: 0, stall_after }
 }
 
 // Opens a stream, and returns the message that has to reach the receiver ahead of its data.
@@ -132,7 +134,7 @@ pub fn Sender.close(edit self, stream: Id) -> Closing<Id> fails SenderError {
   claim @others_hold_places(stream, old self)
 
   state = @streams.swap_remove(stream) else fail :not_open
-  @queue.update(stream, none, @shared.credit())
+  @waiting_line.update(stream, none, @shared.credit())
   Closing { stream, serial: state.serial, total: state.allowance.sent }
 }
 
@@ -169,21 +171,23 @@ pub fn Sender.accept(edit self, credit: Credit<Id>) {
 
   // A stream that the credit brings into line joins at the back, so the front stays as it was.
   claim every id: Id {
-    if @is_in_line(id) and not (old self).is_in_line(id) { @queue.is_at_back(id) }
+    if @is_in_line(id) and not (old self).is_in_line(id) { @waiting_line.is_at_back(id) }
   }
 
-  claim every id: Id { not (old @queue).is_at_front(id) or @queue.is_at_front(id) }
+  claim every id: Id {
+    not (old @waiting_line).is_at_front(id) or @waiting_line.is_at_front(id)
+  }
 
   match credit {
     :shared(limit) => {
       @shared.limit = max(@shared.limit, limit)
-      @queue.share_out(@shared.credit())
+      @waiting_line.share_out(@shared.credit())
     }
     :stream(granted) => if edit @streams.get(granted.stream) is some(state) {
       if state.serial == granted.serial {
         state.allowance.limit = max(state.allowance.limit, granted.limit)
         if state.cost_in_line() is some(cost) {
-          @queue.update(granted.stream, cost, @shared.credit())
+          @waiting_line.update(granted.stream, cost, @shared.credit())
         }
       }
     }
@@ -205,10 +209,11 @@ pub fn Sender.available(self, stream: Id) -> Amount? {
 fn Sender.shared_credit_for(self, stream: Id) -> Amount {
   spec unspent = @shared.limit - @shared.sent
 
-  claim result == @queue.share_of(stream, unspent) + max(unspent - @queue.total_cost(), 0)
-  claim if @queue.is_empty() { result == unspent }
+  claim result
+    == @waiting_line.share_of(stream, unspent) + max(unspent - @waiting_line.total_cost(), 0)
+  claim if @waiting_line.is_empty() { result == unspent }
 
-  @queue.usable_by(stream, @shared.credit())
+  @waiting_line.usable_by(stream, @shared.credit())
 }
 
 // Spends credit for data that the caller then sends. It's all or nothing, so to send a part, ask
@@ -244,14 +249,14 @@ pub fn Sender.send(edit self, stream: Id, cost: Amount) fails SenderError {
   claim @same_other_streams(stream, old self) and @others_hold_places(stream, old self)
 
   // A ready stream's send succeeds, and any send of more than 0 ends its turn.
-  claim if (old @queue).cost_of(stream) is some(wanted)
+  claim if (old @waiting_line).cost_of(stream) is some(wanted)
       and cost <= wanted
       and (old self).set_aside_for(stream) == wanted {
     succeeds
   }
 
   claim if cost == 0 { identical(self, old self) }
-  claim if succeeds and cost > 0 and @is_in_line(stream) { @queue.is_at_back(stream) }
+  claim if succeeds and cost > 0 and @is_in_line(stream) { @waiting_line.is_at_back(stream) }
 
   // A wait ends only with one send of all that it's for, and never with a send of 0.
   claim every id: Id {
@@ -262,7 +267,7 @@ pub fn Sender.send(edit self, stream: Id, cost: Amount) fails SenderError {
 
   edit state = @streams.get(stream) else fail :not_open
   if cost > max_total - @shared.sent { fail :exhausted }
-  usable = @queue.usable_by(stream, @shared.credit())
+  usable = @waiting_line.usable_by(stream, @shared.credit())
   if shortage(cost, state.allowance, usable) is some(window) { fail :no_credit(window) }
   if cost == 0 { return }
 
@@ -271,8 +276,8 @@ pub fn Sender.send(edit self, stream: Id, cost: Amount) fails SenderError {
   @shared.sent += cost
   if state.wait is some(wait) and cost >= wait.cost { state.wait = none }
   if was_in_line {
-    @queue.leave(stream)
-    @queue.update(stream, state.cost_in_line(), @shared.credit())
+    @waiting_line.leave(stream)
+    @waiting_line.update(stream, state.cost_in_line(), @shared.credit())
   }
 }
 
@@ -308,10 +313,10 @@ pub fn Sender.wait_in_line(edit self, stream: Id, cost: Amount, now: MonotonicTi
   }
 
   claim if @is_in_line(stream) {
-    if (old @queue).cost_of(stream) is some(before) and cost <= before {
+    if (old @waiting_line).cost_of(stream) is some(before) and cost <= before {
       @holds_place(stream, old self)
     } else {
-      @queue.is_at_back(stream)
+      @waiting_line.is_at_back(stream)
     }
   }
 
@@ -322,7 +327,7 @@ fn Sender.set_wait(edit self, stream: Id, cost: Amount, kind: WaitKind, now: Mon
     fails SenderError {
   edit state = @streams.get(stream) else fail :not_open
   state.wait = Wait { cost, kind, since: state.wait?.since else now }
-  @queue.update(stream, state.cost_in_line(), @shared.credit())
+  @waiting_line.update(stream, state.cost_in_line(), @shared.credit())
 }
 
 // Adds to the cost that a stream is in line for. It keeps its place and its stall clock, and if it
@@ -331,22 +336,22 @@ fn Sender.set_wait(edit self, stream: Id, cost: Amount, kind: WaitKind, now: Mon
 // window. The stream is ready then, so it can send what it's already in line for.
 // Keep the new cost within both windows' sizes, and hold the rest over for later turns.
 pub fn Sender.add_to_cost(edit self, stream: Id, amount: Amount) fails SenderError {
-  claim match ((old self).allowance_of(stream), (old @queue).cost_of(stream)) {
+  claim match ((old self).allowance_of(stream), (old @waiting_line).cost_of(stream)) {
     (none, _) => fails :not_open
     (some(_), none) => fails :not_in_line
     (some(own), some(cost)) => if own.sent + cost + amount > own.limit {
       fails :no_credit(:stream)
-    } else if (old @queue).would_take_from_others(stream, amount, (old @shared).credit()) {
+    } else if (old @waiting_line).would_take_from_others(stream, amount, (old @shared).credit()) {
       fails :no_credit(:shared)
     } else {
-      succeeds and @queue.cost_of(stream) is some(raised) and raised == cost + amount
+      succeeds and @waiting_line.cost_of(stream) is some(raised) and raised == cost + amount
     }
   }
 
   claim if fails or amount == 0 { identical(self, old self) }
   claim @same_credit(old self) and @same_other_streams(stream, old self)
   claim every id: Id {
-    @queue.is_ahead(stream, id) == (old @queue).is_ahead(stream, id)
+    @waiting_line.is_ahead(stream, id) == (old @waiting_line).is_ahead(stream, id)
   }
 
   claim if succeeds {
@@ -362,16 +367,16 @@ pub fn Sender.add_to_cost(edit self, stream: Id, amount: Amount) fails SenderErr
     if (old self).is_blocked(id) { @is_blocked(id) }
   }
 
-  claim if fails :no_credit(:shared) { @queue.cost_of(stream) == @set_aside_for(stream) }
+  claim if fails :no_credit(:shared) { @waiting_line.cost_of(stream) == @set_aside_for(stream) }
 
   edit state = @streams.get(stream) else fail :not_open
   cost = state.cost_in_line() else fail :not_in_line
   if amount > state.allowance.credit() - cost { fail :no_credit(:stream) }
-  if not @queue.can_raise(stream, amount, @shared.credit()) { fail :no_credit(:shared) }
+  if not @waiting_line.can_raise(stream, amount, @shared.credit()) { fail :no_credit(:shared) }
   if amount == 0 { return }
 
   state.wait = state.wait.map(wait => Wait { ..wait, cost: cost + amount })
-  @queue.raise(stream, amount, @shared.credit())
+  @waiting_line.raise(stream, amount, @shared.credit())
 }
 
 // Says that a stream no longer has anything to send.
@@ -384,48 +389,51 @@ pub fn Sender.stop_waiting(edit self, stream: Id) fails SenderError {
 
   edit state = @streams.get(stream) else fail :not_open
   state.wait = none
-  @queue.update(stream, none, @shared.credit())
+  @waiting_line.update(stream, none, @shared.credit())
 }
 
 // The stream at the front of the line and its cost, if all of that is set aside for it. Sending
 // that cost then succeeds.
 pub fn Sender.next_in_line(self) -> Turn<Id>? {
   claim if result is some(turn) {
-    @queue.is_at_front(turn.stream)
-      and @queue.cost_of(turn.stream) == turn.cost
+    @waiting_line.is_at_front(turn.stream)
+      and @waiting_line.cost_of(turn.stream) == turn.cost
       and @set_aside_for(turn.stream) == turn.cost
       and @available(turn.stream) is some(most)
       and most >= turn.cost
   }
 
   claim every id: Id {
-    if @queue.is_at_front(id) and @queue.cost_of(id) is some(cost) and cost <= @shared.credit() {
+    if @waiting_line.is_at_front(id)
+        and @waiting_line.cost_of(id) is some(cost)
+        and cost <= @shared.credit() {
       result is not none
     }
   }
 
-  @queue.next_turn()
+  @waiting_line.next_turn()
 }
 
 // The streams in line, front first. It looks at every one of them.
 pub fn Sender.line(self) -> List<Place<Id>> {
-  claim @queue.is_listed_in_order(result, @shared.credit())
+  claim @waiting_line.is_listed_in_order(result, @shared.credit())
   claim every id: Id {
     if @is_in_line(id) {
       any place in result { place.stream == id }
     }
   }
 
-  @queue.places(@shared.credit())
+  @waiting_line.places(@shared.credit())
 }
 
 // The message that asks for the shared limit which would make the first unready stream in line
 // ready. It's none if no stream in line is unready, or if that limit would pass the largest total.
 pub fn Sender.request(self) -> Request? {
-  claim if @queue.total_cost() <= @shared.credit() { result is none }
+  claim if @waiting_line.total_cost() <= @shared.credit() { result is none }
   claim every id: Id {
-    if @queue.is_first_unready(id, @shared.credit()) and @queue.cost_of(id) is some(cost) {
-      needed = @shared.sent + @queue.cost_ahead_of(id) + cost
+    if @waiting_line.is_first_unready(id, @shared.credit())
+        and @waiting_line.cost_of(id) is some(cost) {
+      needed = @shared.sent + @waiting_line.cost_ahead_of(id) + cost
       if needed > Int.max_value() {
         result is none
       } else {
@@ -434,7 +442,7 @@ pub fn Sender.request(self) -> Request? {
     }
   }
 
-  shortfall = try @queue.shortfall(@shared.credit())
+  shortfall = try @waiting_line.shortfall(@shared.credit())
   Request { limit: try @shared.limit.checked_add(shortfall) }
 }
 
@@ -497,18 +505,20 @@ spec fn Sender.same_other_streams(self, stream: Id, before: Sender<Id>) -> Bool 
   every id: Id { id == stream or @streams.get(id) == before.streams.get(id) }
 }
 
-spec fn Sender.is_in_line(self, stream: Id) -> Bool { @queue.cost_of(stream) is not none }
+spec fn Sender.is_in_line(self, stream: Id) -> Bool { @waiting_line.cost_of(stream) is not none }
 
-spec fn Sender.set_aside_for(self, stream: Id) -> Int { @queue.set_aside(stream, @shared.credit()) }
+spec fn Sender.set_aside_for(self, stream: Id) -> Int {
+  @waiting_line.set_aside(stream, @shared.credit())
+}
 
 // A stream that was in line still is, with no new stream ahead of it. It has as much set aside as
 // it had, or else all of a cost that it has lowered.
 spec fn Sender.holds_place(self, stream: Id, before: Sender<Id>) -> Bool {
   if before.is_in_line(stream) {
-    @queue.cost_of(stream) is some(cost)
+    @waiting_line.cost_of(stream) is some(cost)
       and @set_aside_for(stream) >= min(before.set_aside_for(stream), cost)
       and every other: Id {
-        not @queue.is_ahead(other, stream) or before.queue.is_ahead(other, stream)
+        not @waiting_line.is_ahead(other, stream) or before.waiting_line.is_ahead(other, stream)
       }
   }
 }
