@@ -102,7 +102,9 @@ pub type Receiver<Id: Key + Copy + Owned> {
   }
 
 // The shared size bounds what all of the streams buffer together. Their own sizes may add up to
-// more. A lost announcement holds the sender up for about `repeat_every`.
+// more. A lost announcement is made up by the next one for its window that arrives. Every window is
+// in each repeat, but on a link that cuts every burst short, a stream's can take many to get
+// through. Make `repeat_every` well above the time that a repeat takes.
 pub fn Receiver.new(shared_size: Amount, repeat_every: Duration) -> Receiver<Id> {
   claim result.shared.size == shared_size and result.shared.room == shared_size
   claim result.streams.is_empty() and result.shared.announced == 0 and result.requested is none

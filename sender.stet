@@ -275,6 +275,11 @@ pub fn Sender.send(edit self, stream: Id, cost: Amount) fails SenderError {
   state.allowance.sent += cost
   @shared.sent += cost
   if state.wait is some(wait) and cost >= wait.cost { state.wait = none }
+
+  // The send ends its turn. If it's still waiting, `update` alone would let it keep its place, so
+  // it leaves first and then joins at the back. That also releases the credit that it has just
+  // spent, which `update` mustn't find set aside. A stream that wasn't in line spent only free
+  // credit.
   if was_in_line {
     @waiting_line.leave(stream)
     @waiting_line.update(stream, state.cost_in_line(), @shared.credit())
