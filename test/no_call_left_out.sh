@@ -3,7 +3,7 @@
 # program that the release_ scripts use.
 set -eu
 
-program=test/release/every_call.stet
+program=test/helpers/every_call.stet
 
 # Each is a pattern such as Sender(<Id>)?\.open, which also matches sender.open when case is ignored.
 calls=$(sed -nE 's/^pub fn (Sender|Receiver)\.([a-z_0-9]+).*/\1(<Id>)?\\.\2/p' ./*.stet)

@@ -3,7 +3,7 @@
 # So once the package names a new one, the other work of the release_ scripts has to run it.
 set -eu
 
-program=test/release/other_work.stet
+program=test/helpers/other_work.stet
 
 # Users can't import proved.stet.
 source=$(for file in ./*.stet line/*.stet; do

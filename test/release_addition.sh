@@ -2,9 +2,9 @@
 # A program that adds to a cost is released, whether or not it goes on to do something unrelated.
 set -eu
 
-# Takes the program's last line.
+# Takes the program's last line, and what it has to print.
 release() {
-  sh test/release/run.sh <<PROGRAM
+  sh test/helpers/release.sh "$2" <<PROGRAM
 import scope/credit { Receiver, Sender }
 
 fn main() {
@@ -20,10 +20,5 @@ fn main() {
 PROGRAM
 }
 
-release ''
-
-printed=$(release 'Console.print("{1s * 2}")')
-if [ "$printed" != 2s ]; then
-  echo "expected 2s, but the program printed: $printed"
-  exit 1
-fi
+release '' ''
+release 'Console.print("{1s * 2}")' 2s

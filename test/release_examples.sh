@@ -4,7 +4,7 @@ set -eu
 
 examples=$(sed -n '/^## Taking turns/,/^## When credit is announced/s/^    //p' README.md)
 
-printed=$(sh test/release/run.sh <<PROGRAM
+sh test/helpers/release.sh '1 buffered' <<PROGRAM
 import scope/credit { Amount, Receiver, Sender }
 
 $examples
@@ -18,9 +18,3 @@ fn main() {
   Console.print("{link.receiver.shared.buffered} buffered")
 }
 PROGRAM
-)
-
-if [ "$printed" != "1 buffered" ]; then
-  echo "expected 1 buffered, but the program printed: $printed"
-  exit 1
-fi

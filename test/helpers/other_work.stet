@@ -1,5 +1,5 @@
-// Work that has nothing to do with the package. run.sh gives this module to the programs that it
-// releases.
+// Work that has nothing to do with the package. release.sh gives this module to the programs that
+// it releases.
 import io
 import json
 import random

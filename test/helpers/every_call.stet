@@ -1,4 +1,5 @@
-// Makes every call that the package has. run.sh gives this module to the programs that it releases.
+// Makes every call that the package has. release.sh gives this module to the programs that it
+// releases.
 import credit { Place, Receiver, Request, Sender, Turn }
 
 pub data Wrong { what: Text }
