@@ -1,6 +1,7 @@
 // Serves a line of 200,000 streams. It would take minutes if any call but listing looked at the
 // whole line. Build it to see the times.
 import credit { Amount, Receiver, Request, Sender, StreamCredit, Turn }
+import ./helpers/timing { timed }
 
 const streams = 200_000
 
@@ -94,17 +95,9 @@ fn add_ahead_of_a_ready_line() {
 }
 
 fn main() {
-  within_two_seconds("serve every second stream", () => serve_every_second_stream())
-  within_two_seconds("work in the middle", () => work_in_the_middle())
-  within_two_seconds("serve through a receiver", () => serve_through_a_receiver())
-  within_two_seconds("add to every cost", () => add_to_every_cost())
-  within_two_seconds("add ahead of a ready line", () => add_ahead_of_a_ready_line())
-}
-
-fn within_two_seconds<E>(name: Str, work: fn() fails E) fails E {
-  start = Clock.monotonic()
-  work()
-  elapsed = Clock.monotonic() - start
-  Console.print("{name}: {elapsed}")
-  if elapsed >= 2s { panic("that took too long") }
+  timed("serve every second stream", streams, () => serve_every_second_stream(), limit: 2s)
+  timed("work in the middle", streams, () => work_in_the_middle(), limit: 2s)
+  timed("serve through a receiver", streams, () => serve_through_a_receiver(), limit: 2s)
+  timed("add to every cost", streams, () => add_to_every_cost(), limit: 2s)
+  timed("add ahead of a ready line", streams, () => add_ahead_of_a_ready_line(), limit: 2s)
 }

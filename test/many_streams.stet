@@ -1,6 +1,7 @@
 // Pushes data through a great many streams, asking for announcements after every send. It would
 // take hours if that looked at every stream. Build it to see the times.
 import credit { Receiver, Sender }
+import ./helpers/timing { timed }
 
 const streams = 200_000
 const sends = 2_000_000
@@ -44,10 +45,4 @@ fn main() {
   if receiver.shared.received != sends * cost or receiver.shared.credit() != 1 << 24 {
     panic("shared credit went missing")
   }
-}
-
-fn timed<E>(name: Str, count: Int, work: fn() fails E) fails E {
-  start = Clock.monotonic()
-  work()
-  Console.print("{name}: {(Clock.monotonic() - start).micros() * 1000 / count} ns each")
 }
