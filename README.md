@@ -6,34 +6,70 @@ stream has a resizable window, and all of them draw on a shared one.
 You bring the stream identifiers (any map key), the unit of cost (bytes, pages) and the time, and you
 carry the messages. The package does no input or output.
 
-Add it with `stet add DIR scope/credit`, where DIR is this folder, and write
-`import scope/credit { Receiver, Sender }`. Then, in a test:
+## A first program
+Make a project and add the package to it, where DIR is the full path of this folder:
 
-    now = Clock.monotonic()
-    var sender = Sender<Text>.new(stall_after: 5s)
-    var receiver = Receiver<Text>.new(shared_size: 100, repeat_every: 1s)
+```sh
+stet new app tool empty
+cd app
+stet add DIR scope/credit
+```
 
-    receiver.open(sender.open("logs"), size: 60)
-    for message in receiver.announcements(now) { sender.accept(message) }
+Replace src/main.stet with this program. It keeps both sides together, and hands each message straight
+from one to the other, where yours would carry it over a network.
 
-    sender.send("logs", 50)
-    receiver.receive("logs", 50)
+```stet
+import scope/credit { Receiver, Sender }
 
-    // Only 10 are left. A refusal changes nothing, so say that the stream is waiting.
-    sender.send("logs", 20) catch :no_credit(_) { sender.wait("logs", 20, now) }
-    expect sender.stalls(now + 5s)[0].window == :stream
+fn main() {
+  var sender = Sender<Text>.new(stall_after: 5s)
+  var receiver = Receiver<Text>.new(shared_size: 100, repeat_every: 1s)
+  var now = Clock.monotonic()
 
-    receiver.consume("logs", 50)
-    for message in receiver.announcements(now + 5s) { sender.accept(message) }
-    expect sender.available("logs") == 60
+  // Open a stream, and carry its credit to the sender.
+  receiver.open(sender.open("logs"), size: 60)
+  for message in receiver.announcements(now) { sender.accept(message) }
 
-    // Waiting sends nothing, so try again once credit has arrived.
-    sender.send("logs", 20)
-    receiver.receive("logs", 20)
+  sender.send("logs", 50)
+  receiver.receive("logs", 50)
+  Console.print("sent 50, and {sender.available("logs") else 0} more can go")
 
-    receiver.close(sender.close("logs"))
+  // A refusal changes nothing, so say that the stream is waiting.
+  sender.send("logs", 20) catch :no_credit(_) { sender.wait("logs", 20, now) }
+  now += 5s
+  for stall in sender.stalls(now) {
+    Console.print("{stall.stream} has waited {stall.waited} for the {stall.window} window")
+  }
 
-demo/main.stet is a whole program: a print server with a lossy link and a jammed printer.
+  // Consuming frees room, which the receiver announces as more credit.
+  receiver.consume("logs", 50)
+  for message in receiver.announcements(now) { sender.accept(message) }
+  Console.print("consumed 50, and {sender.available("logs") else 0} more can go")
+
+  // Waiting sends nothing, so try again.
+  sender.send("logs", 20)
+  receiver.receive("logs", 20)
+  receiver.close(sender.close("logs"))
+  Console.print("{receiver.shared.received} arrived in all")
+}
+```
+
+Run it:
+
+```sh
+stet run
+```
+
+It prints:
+
+```text
+sent 50, and 10 more can go
+logs has waited 5s for the stream window
+consumed 50, and 60 more can go
+70 arrived in all
+```
+
+demo/main.stet is a longer program: a print server with a lossy link and a jammed printer.
 
 ## The calls
 | Sender | |
@@ -99,56 +135,58 @@ set aside, and its send of that cost then succeeds.
 Serve the line whenever credit arrives or you've changed a wait, sent or closed a stream. This example
 has a queue of jobs for each stream, and imports `Amount` too:
 
-    data Link {
-      sender: Sender<Text>,
-      receiver: Receiver<Text>,
+```stet
+data Link {
+  sender: Sender<Text>,
+  receiver: Receiver<Text>,
 
-      // The costs of each stream's unsent jobs, and of those that have arrived, oldest first.
-      jobs: Map<Text, Deque<Amount>> = Map(),
-      buffer: Deque<(Text, Amount)> = Deque(),
+  // The costs of each stream's unsent jobs, and of those that have arrived, oldest first.
+  jobs: Map<Text, Deque<Amount>> = Map(),
+  buffer: Deque<(Text, Amount)> = Deque(),
+}
+
+fn Link.open(edit self, stream: Text, size: Amount) {
+  @receiver.open(@sender.open(stream), size)
+  @jobs[stream] = Deque()
+}
+
+fn Link.add_job(edit self, stream: Text, cost: Amount, now: MonotonicTime) {
+  @jobs[stream].push_back(cost)
+  @line_up(stream, now)
+}
+
+fn Link.line_up(edit self, stream: Text, now: MonotonicTime) {
+  // A job that costs 0 needs no credit, and would never get a turn, so it goes at once.
+  while @jobs[stream].first() == 0 { @send_first_job(stream) }
+  if @jobs[stream].first() is some(cost) { @sender.wait_in_line(stream, cost, now) }
+}
+
+fn Link.send_first_job(edit self, stream: Text) {
+  cost = @jobs[stream].pop_front() else panic("the stream has no job")
+  @sender.send(stream, cost)
+  @receiver.receive(stream, cost)
+  @buffer.push_back((stream, cost))
+}
+
+fn Link.serve(edit self, now: MonotonicTime) {
+  // A send or a request can make more credit due, which only the next pass brings. A pass that
+  // sends nothing may still make a request, so it takes two in a row to show that no more can go.
+  var quiet_passes = 0
+  while quiet_passes < 2 {
+    quiet_passes += 1
+    for message in @receiver.announcements(now) { @sender.accept(message) }
+    while @sender.next_in_line() is some(turn) {
+      @send_first_job(turn.stream)
+      quiet_passes = 0
+
+      // That send ended the wait, so line up again for the stream's next job.
+      @line_up(turn.stream, now)
     }
 
-    fn Link.open(edit self, stream: Text, size: Amount) {
-      @receiver.open(@sender.open(stream), size)
-      @jobs[stream] = Deque()
-    }
-
-    fn Link.add_job(edit self, stream: Text, cost: Amount, now: MonotonicTime) {
-      @jobs[stream].push_back(cost)
-      @line_up(stream, now)
-    }
-
-    fn Link.line_up(edit self, stream: Text, now: MonotonicTime) {
-      // A job that costs 0 needs no credit, and would never get a turn, so it goes at once.
-      while @jobs[stream].first() == 0 { @send_first_job(stream) }
-      if @jobs[stream].first() is some(cost) { @sender.wait_in_line(stream, cost, now) }
-    }
-
-    fn Link.send_first_job(edit self, stream: Text) {
-      cost = @jobs[stream].pop_front() else panic("the stream has no job")
-      @sender.send(stream, cost)
-      @receiver.receive(stream, cost)
-      @buffer.push_back((stream, cost))
-    }
-
-    fn Link.serve(edit self, now: MonotonicTime) {
-      // A send or a request can make more credit due, which only the next pass brings. A pass that
-      // sends nothing may still make a request, so it takes two in a row to show that no more can go.
-      var quiet_passes = 0
-      while quiet_passes < 2 {
-        quiet_passes += 1
-        for message in @receiver.announcements(now) { @sender.accept(message) }
-        while @sender.next_in_line() is some(turn) {
-          @send_first_job(turn.stream)
-          quiet_passes = 0
-
-          // That send ended the wait, so line up again for the stream's next job.
-          @line_up(turn.stream, now)
-        }
-
-        if @sender.request() is some(request) { @receiver.accept(request) }
-      }
-    }
+    if @sender.request() is some(request) { @receiver.accept(request) }
+  }
+}
+```
 
 As you take data out of its buffer, tell the receiver by `consume`. Call `serve` after you've added,
 consumed or resized anything, and at the receiver's `next_repeat`. A job goes whole, in one turn, so
@@ -198,40 +236,42 @@ This goes with the `Link` above, whose `serve` then serves logs and other jobs a
 1,000, a log might call `link.add_bytes("log", 10, most_per_turn: 300, now: now)` for each new 10 bytes.
 Each turn is for its oldest unsent bytes.
 
-    // Adds data that can be split anywhere, such as a log's. Each of its jobs is one turn's worth.
-    fn Link.add_bytes(
-      edit self,
-      stream: Text,
-      amount: Amount,
-      most_per_turn: Amount,
-      now: MonotonicTime,
-    ) {
-      require most_per_turn > 0
+```stet
+// Adds data that can be split anywhere, such as a log's. Each of its jobs is one turn's worth.
+fn Link.add_bytes(
+  edit self,
+  stream: Text,
+  amount: Amount,
+  most_per_turn: Amount,
+  now: MonotonicTime,
+) {
+  require most_per_turn > 0
 
-      var left = amount
-      if @jobs[stream].last() is some(last) and last < most_per_turn {
-        extra = min(left, most_per_turn - last)
-        if @add_to_last_job(stream, extra) { left -= extra }
-      }
+  var left = amount
+  if @jobs[stream].last() is some(last) and last < most_per_turn {
+    extra = min(left, most_per_turn - last)
+    if @add_to_last_job(stream, extra) { left -= extra }
+  }
 
-      // Whatever didn't fit, or was refused, is held over for later turns.
-      while left > 0 {
-        cost = min(left, most_per_turn)
-        @add_job(stream, cost, now)
-        left -= cost
-      }
-    }
+  // Whatever didn't fit, or was refused, is held over for later turns.
+  while left > 0 {
+    cost = min(left, most_per_turn)
+    @add_job(stream, cost, now)
+    left -= cost
+  }
+}
 
-    // Returns false if the sender refuses. It only knows of a stream's first job.
-    fn Link.add_to_last_job(edit self, stream: Text, amount: Amount) -> Bool {
-      edit queue = @jobs[stream]
-      if queue.size == 1 {
-        @sender.add_to_cost(stream, amount) catch :not_in_line | :no_credit(_) { return false }
-      }
+// Returns false if the sender refuses. It only knows of a stream's first job.
+fn Link.add_to_last_job(edit self, stream: Text, amount: Amount) -> Bool {
+  edit queue = @jobs[stream]
+  if queue.size == 1 {
+    @sender.add_to_cost(stream, amount) catch :not_in_line | :no_credit(_) { return false }
+  }
 
-      queue[queue.size - 1] += amount
-      true
-    }
+  queue[queue.size - 1] += amount
+  true
+}
+```
 
 A refused addition changes nothing, and nor does adding 0. The error is the first of these that applies:
 
@@ -248,11 +288,13 @@ the stream's turn, so the job goes to the back and loses what was set aside for 
 sooner than the job can become ready, it never does, and is reported as stalled. So count them as 0 on
 both sides:
 
-    // It costs 0, so it needs no credit, and the stream keeps its place in line.
-    fn Link.keep_alive(edit self, stream: Text) {
-      @sender.send(stream, 0)
-      @receiver.receive(stream, 0)
-    }
+```stet
+// It costs 0, so it needs no credit, and the stream keeps its place in line.
+fn Link.keep_alive(edit self, stream: Text) {
+  @sender.send(stream, 0)
+  @receiver.receive(stream, 0)
+}
+```
 
 Don't wait for one, or add it as a job, where it would be behind the large one. No window limits what
 costs 0, so have the receiver handle it without buffering it. If a keepalive has to cost something, add

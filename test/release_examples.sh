@@ -2,7 +2,7 @@
 # A program that copies README.md's examples, and works out a time by multiplying, is released.
 set -eu
 
-examples=$(sed -n '/^## Taking turns/,/^## When credit is announced/s/^    //p' README.md)
+examples=$(sh test/helpers/readme_blocks.sh stet 2)
 
 sh test/helpers/release.sh '1 buffered' <<PROGRAM
 import scope/credit { Amount, Receiver, Sender }

@@ -1,5 +1,6 @@
-// What happens to a user who copies README.md's examples. The Link's code is in link.tests.
-import credit { Amount, Place, Receiver, Request, Sender, Stall }
+// What happens to a user who copies README.md's Link, whose code is in link.tests.
+// test/readme_program.sh runs its first program.
+import credit { Amount, Place, Request, Stall }
 import random
 import ./link { Link, link_with }
 
@@ -118,32 +119,6 @@ fn User.catch_up(edit self, edit rng: random.Rng) {
     @link.serve(@now)
     if @link.buffer.is_empty() { return }
   }
-}
-
-test "the example in README.md" {
-  now = Clock.monotonic()
-  var sender = Sender<Text>.new(stall_after: 5s)
-  var receiver = Receiver<Text>.new(shared_size: 100, repeat_every: 1s)
-
-  receiver.open(sender.open("logs"), size: 60)
-  for message in receiver.announcements(now) { sender.accept(message) }
-
-  sender.send("logs", 50)
-  receiver.receive("logs", 50)
-
-  // Only 10 are left. A refusal changes nothing, so say that the stream is waiting.
-  sender.send("logs", 20) catch :no_credit(_) { sender.wait("logs", 20, now) }
-  expect sender.stalls(now + 5s)[0].window == :stream
-
-  receiver.consume("logs", 50)
-  for message in receiver.announcements(now + 5s) { sender.accept(message) }
-  expect sender.available("logs") == 60
-
-  // Waiting sends nothing, so try again once credit has arrived.
-  sender.send("logs", 20)
-  receiver.receive("logs", 20)
-
-  receiver.close(sender.close("logs"))
 }
 
 test "the loop in README.md that serves the line" {

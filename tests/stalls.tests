@@ -1,5 +1,5 @@
 // When a wait begins and ends, and when it's reported as a stall.
-import credit { Sender, Stall }
+import credit { Receiver, Sender, Stall }
 import ./helpers { credit_for, sender_with, stalled }
 
 test "a stall is reported on time, and retrying doesn't put it off" {
@@ -167,4 +167,28 @@ test "a stream that splits its data ends its wait by any progress only if it wai
   }
 
   expect stalled(sender, start + 5s) == expected
+}
+
+test "a stream that waits is stalled until the receiver consumes, and can then send" {
+  now = Clock.monotonic()
+  var sender = Sender<Text>.new(stall_after: 5s)
+  var receiver = Receiver<Text>.new(shared_size: 100, repeat_every: 1s)
+
+  receiver.open(sender.open("logs"), size: 60)
+  for message in receiver.announcements(now) { sender.accept(message) }
+
+  sender.send("logs", 50)
+  receiver.receive("logs", 50)
+
+  sender.send("logs", 20) catch :no_credit(_) { sender.wait("logs", 20, now) }
+  expect sender.stalls(now + 5s)[0].window == :stream
+
+  receiver.consume("logs", 50)
+  for message in receiver.announcements(now + 5s) { sender.accept(message) }
+  expect sender.available("logs") == 60
+
+  sender.send("logs", 20)
+  receiver.receive("logs", 20)
+
+  receiver.close(sender.close("logs"))
 }
